@@ -80,9 +80,9 @@ pub fn PostingList.of(take pages: List<Page>) -> PostingList {
   PostingList { pages }
 }
 
-pub fn PostingList.union(self, other: PostingList) -> PostingList {
+pub fn PostingList.union(take self, other: PostingList) -> PostingList {
   claim every page: Page {
-    result.pages.has(page) == (@pages.has(page) or other.pages.has(page))
+    result.pages.has(page) == ((old @pages).has(page) or other.pages.has(page))
   }
 
   PostingList.of(@pages + other.pages)

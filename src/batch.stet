@@ -1,0 +1,26 @@
+// A batch is a list of changes that take effect together. Their order doesn't matter.
+import ./pages { Page, PageRange }
+
+// A heading has to fit on a batch's line, which ignores the spaces around it.
+pub type Heading = Text
+  where is_heading(it),
+    "a heading is one line of UTF-8 text, with no control characters and no space at either end"
+
+fn is_heading(text: Str) -> Bool {
+  not text.is_empty()
+    and not text.starts_with(" ")
+    and not text.ends_with(" ")
+    and not text.chars.any(char => char.is_unsafe_to_print())
+}
+
+pub type Change = add(heading: Heading, pages: List<Page>) | delete(PageRange)
+
+pub spec fn adds(changes: [Change], heading: Text, page: Page) -> Bool {
+  any change in changes {
+    change is :add(named, pages) and named == heading and pages.has(page)
+  }
+}
+
+pub spec fn deletes(changes: [Change], page: Page) -> Bool {
+  any change in changes { change is :delete(range) and range.covers(page) }
+}
