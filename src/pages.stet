@@ -45,8 +45,10 @@ pub fn RangeSet.of(ranges: [PageRange]) -> RangeSet {
   RangeSet { ranges: joined }
 }
 
-pub fn RangeSet.union(self, other: RangeSet) -> RangeSet {
-  claim every page: Page { result.covers(page) == (@covers(page) or other.covers(page)) }
+pub fn RangeSet.union(take self, other: RangeSet) -> RangeSet {
+  claim every page: Page {
+    result.covers(page) == ((old self).covers(page) or other.covers(page))
+  }
 
   RangeSet.of(@ranges + other.ranges)
 }
@@ -94,4 +96,12 @@ pub fn PostingList.without(self, deleted: RangeSet) -> PostingList {
   }
 
   PostingList.of(@pages.filter(page => not deleted.has(page)))
+}
+
+// A set of pages has only one posting list.
+pub proof fn same_pages_same_list(a: PostingList, b: PostingList) {
+  require every page: Page { a.pages.has(page) == b.pages.has(page) }
+  claim a.pages == b.pages
+
+  same_members_sorted(a.pages, b.pages, (x, y) => x < y)
 }

@@ -1,0 +1,89 @@
+// Merges neighboring segments into one that stands in their place.
+import ./pages { Page, RangeSet }
+import ./segment { Segment, is_live }
+
+// Folds in the segment just before this one, less what this one deletes.
+fn absorb(edit merged: Segment, older: Segment) {
+  claim every heading: Text {
+    every page: Page {
+      merged.holds(heading, page)
+        == ((old merged).holds(heading, page)
+          or (older.holds(heading, page) and not (old merged).deleted.covers(page)))
+    }
+  }
+
+  claim every page: Page {
+    merged.deleted.covers(page) == ((old merged).deleted.covers(page) or older.deleted.covers(page))
+  }
+
+  for heading, list in older.postings {
+    invariant every done: Text {
+      every page: Page {
+        merged.holds(done, page)
+          == ((old merged).holds(done, page)
+            or (not _rest.has(done)
+              and older.holds(done, page)
+              and not merged.deleted.covers(page)))
+      }
+    }
+
+    var kept = list.without(merged.deleted)
+    if merged.postings.get(heading) is some(newer) { kept = kept.union(newer) }
+    if not kept.pages.is_empty() { merged.postings[heading] = kept }
+  }
+
+  merged.deleted = merged.deleted.union(older.deleted)
+}
+
+spec fn any_deletes(run: [Segment], page: Page) -> Bool {
+  any part in run { part.deleted.covers(page) }
+}
+
+// The run's deletions have to stay in force against any segments before it. They can be dropped
+// only if there are none.
+pub fn merge(run: [Segment], has_older: Bool) -> Segment {
+  claim every heading: Text {
+    every page: Page { result.holds(heading, page) == is_live(run, heading, page) }
+  }
+
+  claim every page: Page {
+    result.deleted.covers(page) == (has_older and any_deletes(run, page))
+  }
+
+  var merged = Segment {}
+  for at, older in reverse run {
+    invariant every heading: Text {
+      every page: Page {
+        merged.holds(heading, page) == is_live(run[at..], heading, page)
+      }
+    }
+
+    invariant every page: Page { merged.deleted.covers(page) == any_deletes(run[at..], page) }
+
+    absorb(edit merged, older)
+  }
+
+  if not has_older { merged.deleted = RangeSet.of([]) }
+  merged
+}
+
+// Wherever the run is, and whatever comes after it, no locator is lost or revived.
+pub proof fn merging_changes_no_lookup(
+  older: [Segment],
+  run: [Segment],
+  newer: [Segment],
+  before: [Segment],
+  after: [Segment],
+  heading: Text,
+) {
+  require before == older + run + newer
+  require after == older + [merge(run, has_older: older.size > 0)] + newer
+
+  claim segment.lookup(after, heading).pages == segment.lookup(before, heading).pages
+
+  prove every page: Page {
+    is_live(after, heading, page) == is_live(before, heading, page)
+  }
+
+  pages.same_pages_same_list(segment.lookup(after, heading), segment.lookup(before, heading))
+}
