@@ -1,0 +1,83 @@
+import system { FakeDisk }
+import ./batch { Change }
+import ./pages { PageRange }
+
+with Fs, Disk, FileInfo, FileControl = FakeDisk.new()
+
+fn file_holding(contents: [u8]) -> io.File {
+  Fs.files["segment"] = copy contents
+  io.open("segment")
+}
+
+fn sample() -> Segment {
+  Segment.of([
+    Change.add("whales", [300, 7]),
+    Change.add("Ahab", [1]),
+    Change.add("Ægir", [70_000]),
+    Change.add("harpoons", [2, 3]),
+    Change.delete(PageRange { first: 40, last: 58 }),
+  ])
+}
+
+test "headings are written in order" {
+  encoded = encode(sample(), block_bytes: 1)
+  directory = read_directory(file_holding(encoded.contents), encoded.directory)
+  expect directory.blocks.map(block => copy block.first_heading)
+    == ["Ahab", "harpoons", "whales", "Ægir"]
+}
+
+test "a segment reads back, whole or by heading" (
+  changes: List<Change>,
+  block_bytes: u8,
+  other: Text,
+) {
+  written = Segment.of(changes)
+  encoded = encode(written, block_bytes)
+  file = file_holding(encoded.contents)
+  expect read_all(file, encoded.directory) == written
+
+  for heading in written.postings.keys() + [other] {
+    var expected = copy written
+    expected.postings.retain((key, _) => key == heading)
+    expect read_heading(file, encoded.directory, heading) == expected
+  }
+}
+
+test "a change to any bit is noticed" {
+  encoded = encode(sample(), block_bytes: 30)
+  for at in 0..encoded.contents.size {
+    for bit in 0..8 {
+      var contents = copy encoded.contents
+      contents[at] ^= u8(1 << bit)
+      file = file_holding(contents)
+      expect read_all(file, encoded.directory) fails Damaged { .. }
+
+      // A lookup may not need the damaged block, but it never gets a wrong answer.
+      for heading, list in sample().postings {
+        found = read_heading(file, encoded.directory, heading) catch Damaged(_) { continue }
+        expect found.postings.get(heading) == list and found.deleted == sample().deleted
+      }
+    }
+  }
+}
+
+test "a file that's cut short or extended is noticed" {
+  encoded = encode(sample())
+  for size in 0..encoded.contents.size {
+    expect read_heading(
+      file_holding(encoded.contents[..size]),
+      encoded.directory,
+      "Ahab",
+    ) fails Damaged { .. }
+  }
+
+  expect read_all(file_holding(concat([encoded.contents, "x"])), encoded.directory) fails Damaged {
+    ..,
+  }
+}
+
+test "another segment's file is noticed" {
+  expected = encode(Segment.of([Change.add("whales", [1])]))
+  other = encode(Segment.of([Change.add("whales", [2])]))
+  expect read_all(file_holding(other.contents), expected.directory) fails Damaged { .. }
+}
