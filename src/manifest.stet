@@ -50,3 +50,7 @@ pub fn decode(contents: [u8]) -> Manifest? {
 pub proof fn reads_back(saved: Manifest) { claim decode(saved.encode()) == saved }
 
 pub fn file_name(number: Int) -> Text { "segment-{number.zero_pad(6)}" }
+
+pub fn is_segment_name(name: Str) -> Bool {
+  name.strip_prefix("segment-")?.parse_digits(10) is some(number) and name == file_name(number)
+}

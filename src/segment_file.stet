@@ -26,6 +26,10 @@ pub data Encoded { contents: List<u8>, directory: Extent }
 // A file doesn't hold what was written to it.
 pub data Damaged { path: Text }
 
+pub Damaged is Shown {
+  fn text(self) -> LogLine { "{@path} is damaged" }
+}
+
 fn extent_from(contents: [u8], offset: Size) -> Extent {
   part = contents[offset..]
   Extent { offset, size: part.size, checksum: crc.crc32c(0, part) }
@@ -77,6 +81,9 @@ fn read_block(file: io.File, block: Block) -> List<Posting> {
 
   postings
 }
+
+// A quick check, which doesn't read the blocks.
+pub fn check_directory(file: io.File, extent: Extent) { _ = read_directory(file, extent) }
 
 pub fn read_all(file: io.File, directory_extent: Extent) -> Segment {
   directory = read_directory(file, directory_extent)

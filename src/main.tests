@@ -1,0 +1,88 @@
+// These tests run the real command on a simulated machine.
+import server/scenarios { CommandResult, read_file_bytes, remove_file, run_command, write_file }
+
+fn with_index(scene: fn()) {
+  scenarios.run(main, autostart: false, () => {
+    expect run_command("book init") == CommandResult {}
+    scene()
+  })
+}
+
+fn printed(stdout: Str) -> CommandResult { CommandResult { stdout } }
+
+fn failed(message: Str) -> CommandResult {
+  CommandResult { exit_code: 1, stderr: "locators: {message}\n" }
+}
+
+test "pages come back in order, once each" with scenarios {
+  with_index(() => {
+    expect run_command("book add whales 100 9 9") == printed("generation 1\n")
+    expect run_command("book add Whales 5") == printed("generation 2\n")
+    expect run_command("book add whales 41 100") == printed("generation 3\n")
+    expect run_command("book lookup whales") == printed("9\n41\n100\n")
+    expect run_command("book lookup squid") == printed("")
+  })
+}
+
+test "init keeps an index that's already there" with scenarios {
+  with_index(() => {
+    _ = run_command("book add whales 7")
+    expect run_command("book init") == CommandResult {}
+    expect run_command("book lookup whales") == printed("7\n")
+  })
+}
+
+test "a wrong command line saves nothing" with scenarios {
+  with_index(() => {
+    for wrong in ["add whales", "add whales 0", "add whales 3 x", "add '' 3", "add ' whales' 3"] {
+      expect run_command("book {wrong}").exit_code == 2
+    }
+
+    expect run_command("book add whales 3") == printed("generation 1\n")
+  })
+}
+
+test "a folder with no index isn't taken for an empty one" with scenarios {
+  with_index(() => {
+    write_file("letters/to-ahab", "")
+    expect run_command("letters lookup whales") == failed(`"letters" has no index (init makes one)`)
+    expect run_command("boko add whales 1")
+      == failed(`the batch isn't confirmed: "boko": no such file or folder`)
+  })
+}
+
+test "stray files are ignored, even a valid segment with the next name" with scenarios {
+  with_index(() => {
+    _ = run_command("book add whales 1")
+    before = read_file_bytes("book/manifest") else panic("init saves one")
+    _ = run_command("book add whales 2")
+    write_file("book/manifest", before)  // It's as if the second batch had been killed.
+    write_file("book/segment-000003", "torn")
+    write_file("book/segment-000004/in-a-folder", "")
+    write_file("book/manifest.new", "torn")
+
+    expect run_command("book lookup whales") == printed("1\n")
+    expect run_command("book add whales 3") == printed("generation 2\n")
+    expect run_command("book lookup whales") == printed("1\n3\n")
+  })
+}
+
+table Harm      | file: Str        | contents: Str? | message: Str {
+  torn_manifest | "manifest"       | "torn"         | `"book/manifest" is damaged`
+  lost_manifest | "manifest"       | none           | `"book" has segments, but its manifest is missing`
+  torn_segment  | "segment-000001" | "torn"         | `"book/segment-000001" is damaged`
+  lost_segment  | "segment-000001" | none           | `"book/segment-000001": no such file or folder`
+}
+
+test "a damaged or missing file is reported, and nothing is built on it" with scenarios {
+  harm = each(Harm.all)
+  with_index(() => {
+    _ = run_command("book add whales 1")
+    path = "book/{harm.file}"
+    if harm.contents is some(contents) { write_file(path, contents) } else { remove_file(path) }
+
+    _ = run_command("book init")
+    expect run_command("book lookup whales") == failed(harm.message)
+    expect run_command("book add whales 2") == failed("the batch isn't confirmed: {harm.message}")
+  })
+}

@@ -1,0 +1,122 @@
+// The storage engine. An index is a folder that holds a manifest and the segments that it names.
+//
+// A change makes its new segment durable first, and then replaces the manifest in one atomic step.
+// So a crash leaves the old manifest or the new one, and at worst a stray file that neither names.
+// Each call locks the folder and starts from the manifest, which is all the recovery there is.
+import io
+import ./batch { Change, Heading }
+import ./manifest { Entry, Generation, Manifest, StoredFile }
+import ./pages { PostingList }
+import ./segment { Segment }
+import ./segment_file { Damaged }
+
+const manifest_name = "manifest"
+
+pub type Refusal = no_index(folder: Text) | lost_manifest(folder: Text)
+
+pub Refusal is Shown {
+  fn text(self) -> LogLine {
+    match self {
+      :no_index(folder) => "{folder} has no index (init makes one)"
+      :lost_manifest(folder) => "{folder} has segments, but its manifest is missing"
+    }
+  }
+}
+
+// Makes an empty index, or keeps the one that's there.
+pub fn init(path: Path) {
+  folder = io.Folder.open_or_create(path)
+  _lock = folder.lock()
+
+  // An existing manifest is saved again, since an earlier run may have died before it was durable.
+  save_manifest(folder, find_manifest(folder) else Manifest.empty())
+}
+
+// Writes a batch as a new segment, and returns its generation once it's durable. After a failure,
+// the batch is there whole or not at all.
+pub fn apply(path: Path, changes: [Change]) -> Generation {
+  claim before save_manifest(_, next) {
+    last recover returned current
+      and last write_segment returned file
+      and next == current.with_batch(file)
+  }
+
+  claim if succeeds {
+    last save_manifest(_, saved) returned _ and saved.generation() == result
+  }
+
+  folder = io.Folder.open_to_edit(path)
+  _lock = folder.lock()
+  current = recover(folder)
+  next = current.with_batch(write_segment(folder, current, Segment.of(changes)))
+  save_manifest(folder, next)
+  next.generation()
+}
+
+pub fn lookup(path: Path, heading: Heading) -> PostingList {
+  folder = io.Folder.open_to_read(path)
+  _lock = folder.lock(shared: true)
+  segments = read_manifest(folder).entries.map(entry => {
+    segment_file.read_heading(open_segment(folder, entry), entry.file.directory, heading)
+  })
+
+  segment.lookup(segments, heading)
+}
+
+// `init` saves a manifest before there's any segment. So segments without one aren't left from a
+// crash, and must not be taken for an empty index.
+fn find_manifest(folder: io.Folder) -> Manifest? {
+  contents = folder.read(manifest_name) catch io.Error { reason: :missing, .. } {
+    if folder.list_names().any(name => manifest.is_segment_name(name)) {
+      fail Refusal.lost_manifest(folder.name)
+    }
+
+    return none
+  }
+
+  manifest.decode(contents) else fail Damaged { path: folder.name_of(manifest_name) }
+}
+
+fn read_manifest(folder: io.Folder) -> Manifest {
+  find_manifest(folder) else fail Refusal.no_index(folder.name)
+}
+
+// Reads the manifest for a change, and makes sure that the segments it names are there.
+fn recover(folder: io.Folder) -> Manifest {
+  current = read_manifest(folder)
+  for entry in current.entries {
+    segment_file.check_directory(open_segment(folder, entry), entry.file.directory)
+  }
+
+  current
+}
+
+fn save_manifest(folder: io.Folder, next: Manifest) {
+  claim if succeeds {
+    any io.Folder.save(_, name, contents, _, durable) returned _ {
+      name == manifest_name and contents == next.encode() and durable
+    }
+  }
+
+  folder.save(manifest_name, next.encode())
+}
+
+fn open_segment(folder: io.Folder, entry: Entry) -> io.File {
+  folder.open(manifest.file_name(entry.file.number))
+}
+
+// Never replaces a file. If a stray one has the next number, that number is skipped.
+fn write_segment(folder: io.Folder, current: Manifest, new_segment: Segment) -> StoredFile {
+  claim if succeeds {
+    any io.Folder.save_new(_, name, _, _, durable) returned _ {
+      name == manifest.file_name(result.number) and durable
+    }
+  }
+
+  var number = current.next_file_number()
+  while folder.exists(manifest.file_name(number)) { number += 1 }
+
+  encoded = segment_file.encode(new_segment)
+  folder.save_new(manifest.file_name(number), encoded.contents)
+  StoredFile { number, directory: encoded.directory }
+}
