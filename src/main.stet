@@ -2,6 +2,7 @@
 import cli
 import io
 import ./batch { Change, Heading }
+import ./batch_text
 import ./manifest { Generation }
 import ./pages { Page }
 import ./store
@@ -13,9 +14,11 @@ claim before confirm(generation) { last store.apply returned saved and saved == 
 data Options { folder: cli.File, command: Command }
 
 type Command =
-  | init                                     // make an empty index
+  | init  // make an empty index
   | add(heading: Heading, pages: SomePages)  // add locators, as one batch
-  | lookup(heading: Heading)                 // print a heading's pages in order
+  | delete(range: Text)  // delete every locator on some pages, such as 40-58, as one batch
+  | apply  // read lines of `add HEADING: PAGE...` and `delete FIRST-LAST`, as one batch
+  | lookup(heading: Heading)  // print a heading's pages in order
 
 type SomePages = List<Page> where it.size > 0
 
@@ -36,10 +39,33 @@ fn apply(folder: Path, changes: [Change]) -> u8 {
   0
 }
 
+fn delete(folder: Path, range: Str) -> u8 {
+  deleted = batch_text.parse_range(range)
+    else return io.report(2, "locators: {batch_text.Problem.bad_range.message}")
+
+  apply(folder, [Change.delete(deleted)])
+}
+
+// Reads the whole batch before it saves any of it, or keeps other runs waiting.
+fn apply_input(folder: Path) -> u8 {
+  var changes = List<Change>(), line_number = 0
+  io.each_stdin_line(line => {
+    line_number += 1
+    if batch_text.parse_line(line) is some(change) { changes.push(change) }
+  }) catch batch_text.Problem(problem) {
+    return io.report(2, "locators: line {line_number}: {problem.message}")
+  }
+
+  if changes.is_empty() { return io.report(2, "locators: the batch has no changes") }
+  apply(folder, changes)
+}
+
 fn run(folder: Path, command: Command) -> u8 {
   match command {
     :init => store.init(folder)
     :add(heading, added) => return apply(folder, [Change.add(heading, added)])
+    :delete(range) => return delete(folder, range)
+    :apply => return apply_input(folder)
     :lookup(heading) => for page in store.lookup(folder, heading).pages { Console.print("{page}") }
   }
 

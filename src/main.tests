@@ -24,6 +24,35 @@ test "pages come back in order, once each" with scenarios {
   })
 }
 
+test "a reflow removes older locators, and spares those entered with it or after it"
+    with scenarios {
+  with_index(() => {
+    _ = run_command("book apply", input: "add whales: 12 41 42 43 90\r\nadd Ahab: 58 59")
+    reflow = "add whales: 41\n\n# Chapter 3\ndelete 40-58\nadd whales: 42\n"
+    expect run_command("book apply", input: reflow) == printed("generation 2\n")
+    _ = run_command("book add whales 44")
+    expect run_command("book lookup whales") == printed("12\n41\n42\n44\n90\n")
+    expect run_command("book lookup Ahab") == printed("59\n")
+
+    expect run_command("book delete 42-90") == printed("generation 4\n")
+    expect run_command("book lookup whales") == printed("12\n41\n")
+  })
+}
+
+test "a batch with a mistake, or with no changes, saves nothing" with scenarios {
+  with_index(() => {
+    message = "locators: line 3: expected a page or a rising range of pages, such as 40-58\n"
+    expect run_command("book apply", input: "add whales: 1\n\ndelete 9-2\n")
+      == CommandResult { exit_code: 2, stderr: message }
+    expect run_command("book apply", input: "# Nothing yet.\n")
+      == CommandResult { exit_code: 2, stderr: "locators: the batch has no changes\n" }
+    expect run_command("book delete 9-2").exit_code == 2
+
+    expect run_command("book lookup whales") == printed("")
+    expect run_command("book delete 1") == printed("generation 1\n")
+  })
+}
+
 test "init keeps an index that's already there" with scenarios {
   with_index(() => {
     _ = run_command("book add whales 7")

@@ -1,0 +1,31 @@
+fn deletion(first: Page, last: Page) -> Change { :delete(PageRange { first, last }) }
+
+test "each kind of line" {
+  expect parse_line("add whales, baleen: 44 41") == Change.add("whales, baleen", [44, 41])
+  expect parse_line("  add  2001: A Space Odyssey :9 ") == Change.add("2001: A Space Odyssey", [9])
+  expect parse_line("delete 40-58") == deletion(40, 58)
+  expect parse_line("delete 40") == deletion(40, 40)
+  expect parse_line("# delete 40") is none
+  expect parse_line(" \t") is none
+}
+
+test "each kind of mistake" {
+  expect parse_line([0xff]) fails :not_utf8
+  expect parse_line(each("remove 4", "add", "delete")) fails :unknown_change
+  expect parse_line(each("add : 4", "add a\tb: 4")) fails :bad_heading
+}
+
+test "a page is a whole number from 1 up" {
+  wrong = each("", "0", "-4", "+4", "xii", "1,200", "41-43", "9223372036854775808")
+  expect parse_line("add whales: {wrong}") fails :bad_pages
+  expect parse_line("add whales 4") fails :bad_pages
+}
+
+test "a range is never guessed at" {
+  wrong = each("58-40", "140-58", "40-", "-58", "0-5", "40 58", "1-2-3")
+  expect parse_line("delete {wrong}") fails :bad_range
+}
+
+test "any heading can be entered in a batch" (heading: Heading, page: Page) {
+  expect parse_line("add {heading}: {page}") == Change.add(heading, [page])
+}
