@@ -19,6 +19,7 @@ type Command =
   | delete(range: Text)  // delete every locator on some pages, such as 40-58, as one batch
   | apply  // read lines of `add HEADING: PAGE...` and `delete FIRST-LAST`, as one batch
   | lookup(heading: Heading)  // print a heading's pages in order
+  | merge  // merge all the segments into one, to save space
 
 type SomePages = List<Page> where it.size > 0
 
@@ -67,6 +68,7 @@ fn run(folder: Path, command: Command) -> u8 {
     :delete(range) => return delete(folder, range)
     :apply => return apply_input(folder)
     :lookup(heading) => for page in store.lookup(folder, heading).pages { Console.print("{page}") }
+    :merge => store.merge_all(folder)
   }
 
   0

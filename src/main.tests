@@ -1,5 +1,7 @@
 // These tests run the real command on a simulated machine.
-import server/scenarios { CommandResult, read_file_bytes, remove_file, run_command, write_file }
+import server/scenarios {
+  CommandResult, main_host, read_file_bytes, remove_file, run_command, write_file,
+}
 
 fn with_index(scene: fn()) {
   scenarios.run(main, autostart: false, () => {
@@ -12,6 +14,10 @@ fn printed(stdout: Str) -> CommandResult { CommandResult { stdout } }
 
 fn failed(message: Str) -> CommandResult {
   CommandResult { exit_code: 1, stderr: "locators: {message}\n" }
+}
+
+fn files_in_book() -> List<Text> {
+  main_host().run_function(() => io.list_names("book") catch e { panic("{e}") })
 }
 
 test "pages come back in order, once each" with scenarios {
@@ -96,6 +102,35 @@ test "stray files are ignored, even a valid segment with the next name" with sce
   })
 }
 
+test "a merge keeps the answers and the generation, and leaves one segment" with scenarios {
+  with_index(() => {
+    expect run_command("book merge") == CommandResult {}
+    _ = run_command("book add whales 12 41 42")
+    _ = run_command("book apply", input: "delete 40-58\nadd whales: 42\n")
+    for _ in 0..2 {
+      expect run_command("book merge") == CommandResult {}
+      expect files_in_book() == ["manifest", "segment-000003"]
+      expect run_command("book lookup whales") == printed("12\n42\n")
+    }
+
+    expect run_command("book delete 1-100") == printed("generation 3\n")
+    _ = run_command("book merge")
+    expect run_command("book lookup whales") == printed("")
+    expect run_command("book add whales 5") == printed("generation 4\n")
+  })
+}
+
+test "a merge removes stray segments, and no other files" with scenarios {
+  with_index(() => {
+    for name in ["segment-000009", "segment-9", "segment-000008/in-a-folder", "notes"] {
+      write_file("book/{name}", "stray")
+    }
+
+    expect run_command("book merge") == CommandResult {}
+    expect files_in_book() == ["manifest", "notes", "segment-000008", "segment-9"]
+  })
+}
+
 table Harm      | file: Str        | contents: Str? | message: Str {
   torn_manifest | "manifest"       | "torn"         | `"book/manifest" is damaged`
   lost_manifest | "manifest"       | none           | `"book" has segments, but its manifest is missing`
@@ -113,5 +148,9 @@ test "a damaged or missing file is reported, and nothing is built on it" with sc
     _ = run_command("book init")
     expect run_command("book lookup whales") == failed(harm.message)
     expect run_command("book add whales 2") == failed("the batch isn't confirmed: {harm.message}")
+
+    write_file("book/segment-000002", "may be needed for a rescue")
+    expect run_command("book merge") == failed(harm.message)
+    expect files_in_book().has("segment-000002")
   })
 }

@@ -33,6 +33,19 @@ pub fn Manifest.with_batch(self, file: StoredFile) -> Manifest {
   Manifest { entries: @entries + [Entry { generation: @generation() + 1, file }] }
 }
 
+// Puts one merged segment in place of all those from position `from` on.
+pub fn Manifest.with_merge(self, from: Size, file: StoredFile) -> Manifest {
+  require from < @entries.size
+  claim result.generation() == @generation()
+  claim result.entries == @entries[..from] + [Entry { generation: @generation(), file }]
+
+  Manifest { entries: @entries[..from] + [Entry { generation: @generation(), file }] }
+}
+
+pub fn Manifest.names(self, name: Str) -> Bool {
+  @entries.any(entry => file_name(entry.file.number) == name)
+}
+
 // The file begins with a CRC-32C of the rest.
 pub fn Manifest.encode(self) -> List<u8> {
   body = bytes.encode(self)

@@ -3,9 +3,11 @@
 // A change makes its new segment durable first, and then replaces the manifest in one atomic step.
 // So a crash leaves the old manifest or the new one, and at worst a stray file that neither names.
 // Each call locks the folder and starts from the manifest, which is all the recovery there is.
+import file_changes
 import io
 import ./batch { Change, Heading }
 import ./manifest { Entry, Generation, Manifest, StoredFile }
+import ./merging
 import ./pages { PostingList }
 import ./segment { Segment }
 import ./segment_file { Damaged }
@@ -63,6 +65,43 @@ pub fn lookup(path: Path, heading: Heading) -> PostingList {
   segment.lookup(segments, heading)
 }
 
+// Merges all the segments into one, and removes the files that are no longer needed.
+pub fn merge_all(path: Path) {
+  folder = io.Folder.open_to_edit(path)
+  _lock = folder.lock()
+  merge_from(path, folder, recover(folder), 0)
+}
+
+fn merge_from(path: Path, folder: io.Folder, current: Manifest, from: Size) {
+  // What an earlier crash left goes first, since it may be taking the room that this merge needs.
+  _ = file_changes.remove_temps(path)
+  save_and_sweep(folder, current)
+  if current.entries.size - from < 2 { return }
+
+  run = current.entries[from..].map(entry => read_segment(folder, entry))
+  file = write_segment(folder, current, merging.merge(run, has_older: from > 0))
+  save_and_sweep(folder, current.with_merge(from, file))
+}
+
+// Only a manifest that this run has saved is known to be durable. One that it merely read may be
+// undone by a power cut, which would bring back a manifest that needs the files removed here.
+fn save_and_sweep(folder: io.Folder, next: Manifest) {
+  claim before io.Folder.remove(_, name, _) {
+    last save_manifest(_, saved) returned _
+      and not saved.names(name)
+      and manifest.is_segment_name(name)
+  }
+
+  save_manifest(folder, next)
+  for found in folder.list() {
+    if found.stat.kind is :file
+        and manifest.is_segment_name(found.name)
+        and not next.names(found.name) {
+      folder.remove(found.name, durable: false)  // If it comes back, it's only a stray.
+    }
+  }
+}
+
 // `init` saves a manifest before there's any segment. So segments without one aren't left from a
 // crash, and must not be taken for an empty index.
 fn find_manifest(folder: io.Folder) -> Manifest? {
@@ -103,6 +142,10 @@ fn save_manifest(folder: io.Folder, next: Manifest) {
 
 fn open_segment(folder: io.Folder, entry: Entry) -> io.File {
   folder.open(manifest.file_name(entry.file.number))
+}
+
+fn read_segment(folder: io.Folder, entry: Entry) -> Segment {
+  segment_file.read_all(open_segment(folder, entry), entry.file.directory)
 }
 
 // Never replaces a file. If a stray one has the next number, that number is skipped.
