@@ -37,6 +37,11 @@ fn apply(folder: Path, changes: [Change]) -> u8 {
     return io.report(3, "locators: saved generation {generation}, but couldn't print that: {e}")
   }
 
+  // The batch is safe either way, so a failed merge is only a warning.
+  store.merge_if_due(folder) catch e {
+    return io.report(0, "locators: the batch is saved, but merging failed: {e}")
+  }
+
   0
 }
 

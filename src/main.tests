@@ -131,6 +131,39 @@ test "a merge removes stray segments, and no other files" with scenarios {
   })
 }
 
+// Leaves a large first segment that has whales on 41, and seven small ones, of which the first
+// deletes that page. One more batch makes a merge of just the small ones due.
+fn fill_until_merge_is_near() {
+  others = List.filled_by(200, i => "add heading {i}: 300\n").join("")
+  _ = run_command("book apply", input: "add whales: 12 41\n{others}")
+  _ = run_command("book delete 40-58")
+  for page in 50..56 { _ = run_command("book add whales {page}") }
+  expect files_in_book().size == 1 + 8
+}
+
+test "small segments are merged unasked, and their deletions stay in force" with scenarios {
+  with_index(() => {
+    fill_until_merge_is_near()
+    expect run_command("book delete 51-54") == printed("generation 9\n")
+    expect files_in_book() == ["manifest", "segment-000001", "segment-000010"]
+    expect run_command("book lookup whales") == printed("12\n50\n55\n")
+  })
+}
+
+test "a batch stays confirmed if the merge after it fails" with scenarios {
+  with_index(() => {
+    fill_until_merge_is_near()
+    var contents = read_file_bytes("book/segment-000003") else panic("the third batch saves one")
+    contents[0] ^= 1
+    write_file("book/segment-000003", contents)
+
+    warning = `locators: the batch is saved, but merging failed: "book/segment-000003" is damaged`
+    expect run_command("book add Ahab 1")
+      == CommandResult { stdout: "generation 9\n", stderr: "{warning}\n" }
+    expect run_command("book lookup Ahab") == printed("1\n")
+  })
+}
+
 table Harm      | file: Str        | contents: Str? | message: Str {
   torn_manifest | "manifest"       | "torn"         | `"book/manifest" is damaged`
   lost_manifest | "manifest"       | none           | `"book" has segments, but its manifest is missing`

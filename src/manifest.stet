@@ -8,6 +8,9 @@ pub type Generation = Int where it >= 0
 
 pub data StoredFile { number: Int, directory: Extent }
 
+// The directory is the last thing in a segment's file.
+pub fn StoredFile.size(self) -> Int { @directory.offset + @directory.size }
+
 // A segment holds the batches after those of the segment before it, up to its own generation.
 pub data Entry { generation: Generation, file: StoredFile }
 

@@ -2,6 +2,22 @@
 import ./pages { Page, RangeSet }
 import ./segment { Segment, is_live }
 
+const shortest_run = 8
+
+// Given the segments' file sizes, returns the position from which the newest are due to be merged.
+// A segment is rewritten only once the newer ones together are as large. So the number of segments
+// grows with the logarithm of the index's size, and so does the number of times that each is
+// copied.
+pub fn due_from(sizes: [Int]) -> Size? {
+  claim if result is some(from) { sizes.size - from >= shortest_run }
+
+  for from in 0..=sizes.size - shortest_run {
+    if sizes[from] <= sizes[from + 1..].sum() { return from }
+  }
+
+  none
+}
+
 // Folds in the segment just before this one, less what this one deletes.
 fn absorb(edit merged: Segment, older: Segment) {
   claim every heading: Text {

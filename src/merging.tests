@@ -17,6 +17,30 @@ test "merging from the oldest segment leaves no trace of what was deleted" {
   expect merge([whales(41), reflow(40, 58)], has_older: false) == Segment {}
 }
 
+test "a merge waits for eight segments, and leaves larger old ones alone" {
+  expect due_from([]) is none
+  expect due_from([1, 1, 1, 1, 1, 1, 1]) is none
+  expect due_from([1, 1, 1, 1, 1, 1, 1, 1]) == 0
+  expect due_from([8, 1, 1, 1, 1, 1, 1, 1]) is none
+  expect due_from([900, 8, 1, 1, 1, 1, 1, 1, 1, 1]) == 1
+}
+
+test "ten thousand batches leave few segments, and each is copied only a few times" {
+  var sizes = List<Int>(), copied = 0
+  for _ in 0..10_000 {
+    sizes.push(1)
+    if due_from(sizes) is some(from) {
+      merged = sizes.split_off(from).sum()
+      sizes.push(merged)
+      copied += merged
+    }
+
+    expect sizes.size <= 7 + 11  // 2^11 is the first power of two above 10,000 / 8.
+  }
+
+  expect copied <= 11 * 10_000
+}
+
 type Step = apply(List<Edit>) | merge_run(start: u8, length: u8)
 
 test "lookups agree with the model, whichever runs are merged" (steps: List<Step>) {

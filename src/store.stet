@@ -72,6 +72,16 @@ pub fn merge_all(path: Path) {
   merge_from(path, folder, recover(folder), 0)
 }
 
+// Merges the newest segments if enough of them have piled up. Call it after a batch.
+pub fn merge_if_due(path: Path) {
+  folder = io.Folder.open_to_edit(path)
+  _lock = folder.lock()
+  current = recover(folder)
+  if merging.due_from(current.entries.map(entry => entry.file.size())) is some(from) {
+    merge_from(path, folder, current, from)
+  }
+}
+
 fn merge_from(path: Path, folder: io.Folder, current: Manifest, from: Size) {
   // What an earlier crash left goes first, since it may be taking the room that this merge needs.
   _ = file_changes.remove_temps(path)
