@@ -3,7 +3,7 @@ import cli
 import io
 import ./batch { Change, Heading }
 import ./batch_text
-import ./manifest { Generation }
+import ./manifest { Generation, Manifest }
 import ./pages { Page }
 import ./store
 
@@ -20,6 +20,7 @@ type Command =
   | apply  // read lines of `add HEADING: PAGE...` and `delete FIRST-LAST`, as one batch
   | lookup(heading: Heading)  // print a heading's pages in order
   | merge  // merge all the segments into one, to save space
+  | verify  // read the whole index for damage, and list its segments
 
 type SomePages = List<Page> where it.size > 0
 
@@ -66,6 +67,17 @@ fn apply_input(folder: Path) -> u8 {
   apply(folder, changes)
 }
 
+fn print_segments(current: Manifest) {
+  var previous = 0
+  for entry in current.entries {
+    name = manifest.file_name(entry.file.number)
+    Console.print(
+      "{name}: generations {previous + 1}-{entry.generation}, {entry.file.size()} bytes"
+    )
+    previous = entry.generation
+  }
+}
+
 fn run(folder: Path, command: Command) -> u8 {
   match command {
     :init => store.init(folder)
@@ -74,6 +86,7 @@ fn run(folder: Path, command: Command) -> u8 {
     :apply => return apply_input(folder)
     :lookup(heading) => for page in store.lookup(folder, heading).pages { Console.print("{page}") }
     :merge => store.merge_all(folder)
+    :verify => print_segments(store.verify(folder))
   }
 
   0

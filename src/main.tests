@@ -164,6 +164,26 @@ test "a batch stays confirmed if the merge after it fails" with scenarios {
   })
 }
 
+test "verify lists the segments, and finds damage that a lookup doesn't meet" with scenarios {
+  with_index(() => {
+    for command in ["add whales 1", "add whales 2", "merge", "add whales 3"] {
+      _ = run_command("book {command}")
+    }
+
+    merged = read_file_bytes("book/segment-000003") else panic("the merge saves one")
+    var newest = read_file_bytes("book/segment-000004") else panic("the last batch saves one")
+    expect run_command("book verify").stdout.lines() == [
+      "segment-000003: generations 1-2, {merged.size} bytes",
+      "segment-000004: generations 3-3, {newest.size} bytes",
+    ]
+
+    newest[0] ^= 1
+    write_file("book/segment-000004", newest)
+    expect run_command("book lookup Ahab") == printed("")
+    expect run_command("book verify") == failed(`"book/segment-000004" is damaged`)
+  })
+}
+
 table Harm      | file: Str        | contents: Str? | message: Str {
   torn_manifest | "manifest"       | "torn"         | `"book/manifest" is damaged`
   lost_manifest | "manifest"       | none           | `"book" has segments, but its manifest is missing`

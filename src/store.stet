@@ -65,6 +65,15 @@ pub fn lookup(path: Path, heading: Heading) -> PostingList {
   segment.lookup(segments, heading)
 }
 
+// Reads every byte of every segment in force, and returns the manifest if none is damaged.
+pub fn verify(path: Path) -> Manifest {
+  folder = io.Folder.open_to_read(path)
+  _lock = folder.lock(shared: true)
+  current = read_manifest(folder)
+  for entry in current.entries { _ = read_segment(folder, entry) }
+  current
+}
+
 // Merges all the segments into one, and removes the files that are no longer needed.
 pub fn merge_all(path: Path) {
   folder = io.Folder.open_to_edit(path)
