@@ -1,6 +1,8 @@
 // These tests run the real command on a simulated machine.
+import tasks
 import server/scenarios {
-  CommandResult, main_host, read_file_bytes, remove_file, run_command, write_file,
+  CommandResult, check_all_or_nothing, check_concurrent, power_loss, main_host, read_file_bytes,
+  remove_file, run_command, write_file,
 }
 
 fn with_index(scene: fn()) {
@@ -34,8 +36,8 @@ test "a reflow removes older locators, and spares those entered with it or after
     with scenarios {
   with_index(() => {
     _ = run_command("book apply", input: "add whales: 12 41 42 43 90\r\nadd Ahab: 58 59")
-    reflow = "add whales: 41\n\n# Chapter 3\ndelete 40-58\nadd whales: 42\n"
-    expect run_command("book apply", input: reflow) == printed("generation 2\n")
+    lines = "add whales: 41\n\n# Chapter 3\ndelete 40-58\nadd whales: 42\n"
+    expect run_command("book apply", input: lines) == printed("generation 2\n")
     _ = run_command("book add whales 44")
     expect run_command("book lookup whales") == printed("12\n41\n42\n44\n90\n")
     expect run_command("book lookup Ahab") == printed("59\n")
@@ -205,5 +207,86 @@ test "a damaged or missing file is reported, and nothing is built on it" with sc
     write_file("book/segment-000002", "may be needed for a rescue")
     expect run_command("book merge") == failed(harm.message)
     expect files_in_book().has("segment-000002")
+  })
+}
+
+const lookups: List<Text> = ["book lookup whales", "book lookup Ahab"]
+const reflow = "delete 12-51\nadd whales: 50\nadd Ahab: 13\n"
+
+fn add_two_batches() {
+  _ = run_command("book add whales 5 12 41")
+  _ = run_command("book delete 40-58")
+}
+
+test "whatever fails, init can be run again" with scenarios {
+  scenarios.run(main, autostart: false, () => {
+    simulate(() => { _ = run_command("book init") })
+    expect run_command("book init") == CommandResult {}
+    expect run_command("book add whales 1") == printed("generation 1\n")
+    power_loss()
+    expect run_command("book lookup whales") == printed("1\n")
+  })
+}
+
+test "whatever fails, a batch is there whole or not at all" with scenarios {
+  with_index(() => {
+    add_two_batches()
+    check_all_or_nothing("book apply", input: reflow, reads: lookups)
+  })
+}
+
+test "whatever fails, a merge changes no answer" with scenarios {
+  with_index(() => {
+    add_two_batches()
+    check_all_or_nothing("book merge", reads: lookups)
+  })
+}
+
+// The program may be killed after it confirms, during the merge, and so have no exit code of 0.
+test "whatever fails, a confirmed batch is kept and its generation isn't reused" with scenarios {
+  with_index(() => {
+    fill_until_merge_is_near()
+    outcome = simulate(() => run_command("book apply", input: reflow))
+    if each(false, true) { expect run_command("book merge") == CommandResult {} }
+    power_loss()
+
+    whales = run_command("book lookup whales")
+    is_kept = whales == printed("50\n52\n53\n54\n55\n")
+    if not is_kept { expect whales == printed("12\n50\n51\n52\n53\n54\n55\n") }
+    if outcome.stdout != "" { expect outcome.stdout == "generation 9\n" and is_kept }
+
+    expect run_command("book lookup Ahab") == printed(if is_kept { "13\n" } else { "" })
+    expect run_command("book add Ahab 1") == printed("generation {if is_kept { 10 } else { 9 }}\n")
+    expect run_command("book merge") == CommandResult {}
+    expect files_in_book().size == 2
+  })
+}
+
+table Concurrent | arguments: Str {
+  init           | "book init"
+  add            | "book add whales 12 13"
+  delete         | "book delete 10-20"
+  merge          | "book merge"
+  lookup         | "book lookup whales"
+  verify         | "book verify"
+}
+
+test "two commands at once act as if one ran after the other" with scenarios {
+  (first, second) = (each(Concurrent.all), each(Concurrent.all))
+  with_index(() => {
+    add_two_batches()
+    check_concurrent(first.arguments, second.arguments, reads: lookups)
+  })
+}
+
+test "batches that race with each other and with a merge get their own generations" with scenarios {
+  with_index(() => {
+    fill_until_merge_is_near()
+    outputs = simulate(only: [], () => {
+      tasks.map_index(3, i => run_command("book add Ahab {i + 1}").stdout)
+    })
+
+    expect outputs.sorted() == ["generation 10\n", "generation 11\n", "generation 9\n"]
+    expect run_command("book lookup Ahab") == printed("1\n2\n3\n")
   })
 }

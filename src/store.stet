@@ -116,9 +116,11 @@ fn save_and_sweep(folder: io.Folder, next: Manifest) {
     if found.stat.kind is :file
         and manifest.is_segment_name(found.name)
         and not next.names(found.name) {
-      folder.remove(found.name, durable: false)  // If it comes back, it's only a stray.
+      folder.remove(found.name, durable: false)
     }
   }
+
+  folder.sync()
 }
 
 // `init` saves a manifest before there's any segment. So segments without one aren't left from a

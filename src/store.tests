@@ -1,0 +1,34 @@
+import system { FakeDisk }
+import ./model { Edit, Model, Topic }
+
+with Fs, Disk, FileInfo, FileControl = FakeDisk.new()
+
+const book: Path = "book"
+
+type Step = enter(List<Edit>) | merge_newest(count: u8) | power_cut(seed: u8)
+
+fn merge_newest(count: Int) {
+  folder = io.Folder.open_to_edit(book)
+  current = recover(folder)
+  merge_from(book, folder, current, max(current.entries.size - count, 0))
+}
+
+test "the store agrees with the model, through merges and power cuts" (steps: List<Step>) {
+  var expected = Model.new()
+  init(book)
+  for step in steps {
+    match step {
+      :enter(edits) => {
+        expected.apply(edits)
+        expect apply(book, model.changes_of(edits)) == expected.generation
+        merge_if_due(book)
+      }
+      :merge_newest(count) => merge_newest(count % 6)
+      :power_cut(seed) => Disk.restart(seed)
+    }
+
+    for topic in Topic.all {
+      expect lookup(book, topic.heading).pages == expected.lookup(topic)
+    }
+  }
+}
