@@ -31,6 +31,7 @@ pub fn Manifest.next_file_number(self) -> Int {
 
 pub fn Manifest.with_batch(self, file: StoredFile) -> Manifest {
   claim result.generation() == @generation() + 1
+  claim every entry in @entries { entry.generation < result.generation() }
   claim result.entries == @entries + [Entry { generation: result.generation(), file }]
 
   Manifest { entries: @entries + [Entry { generation: @generation() + 1, file }] }

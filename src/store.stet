@@ -107,8 +107,8 @@ fn merge_from(path: Path, folder: io.Folder, current: Manifest, from: Size) {
 fn save_and_sweep(folder: io.Folder, next: Manifest) {
   claim before io.Folder.remove(_, name, _) {
     last save_manifest(_, saved) returned _
-      and not saved.names(name)
       and manifest.is_segment_name(name)
+      and every entry in saved.entries { manifest.file_name(entry.file.number) != name }
   }
 
   save_manifest(folder, next)
