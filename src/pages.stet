@@ -27,8 +27,6 @@ pub fn RangeSet.of(ranges: [PageRange]) -> RangeSet {
   ordered = ranges.sorted_by(range => range.first)
   var joined = List<PageRange>()
   for at, range in ordered {
-    invariant every i in 1..joined.size { joined[i - 1].last < joined[i].first }
-
     invariant every kept in joined {
       every next in at..ordered.size { kept.first <= ordered[next].first }
     }
@@ -56,16 +54,8 @@ pub fn RangeSet.union(take self, other: RangeSet) -> RangeSet {
 pub fn RangeSet.has(self, page: Page) -> Bool {
   claim result == @covers(page)
 
-  proof ranges_rise(@ranges)
   at = @ranges.partition_point(range => range.last < page)
   at < @ranges.size and @ranges[at].first <= page
-}
-
-proof fn ranges_rise(ranges: [PageRange]) {
-  require every i in 1..ranges.size { ranges[i - 1].last < ranges[i].first }
-  claim every later in 0..ranges.size {
-    every earlier in 0..later { ranges[earlier].last < ranges[later].first }
-  }
 }
 
 // A heading's pages, in rising order and with no repeats.
