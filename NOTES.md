@@ -19,3 +19,21 @@
 5. Each batch gets a higher generation than every batch before it, even if two runs overlap.
 6. Only the segments that the manifest names count. A stray file never changes an answer, and a
    damaged file is reported and never believed.
+
+## Other rules
+- A heading can't be blank, or have control characters or marks that change the direction of text.
+  Spaces around it are dropped in a batch's line, and refused on the command line.
+- In a batch's line, the last colon ends the heading, so a heading may have colons of its own.
+- A range is written in full. `140-58` is refused, and isn't read as 140 to 158.
+- A batch with a mistake in any line, or with no changes, is refused whole and uses no generation.
+- Looking up an unknown heading prints nothing, and succeeds.
+- Only `init` makes an index, so a mistyped folder is an error and not an empty index.
+- There's one manifest, and no older one to fall back on, since that could lose a confirmed batch.
+  If it's damaged, or missing while segments are there, every command refuses to go on.
+- Nothing is added or merged while a segment in force is missing, cut short or has a damaged
+  directory. Damage inside a block is reported by the first command that reads that block.
+- A merge removes stray files that are named like segments, and the temporary files of saves that
+  were killed. It leaves any other file in the folder alone.
+- After a batch, the newest eight or more segments are merged if the oldest of them is no larger than
+  the rest together. If that merge fails, the batch stands, with a warning and exit code 0.
+- A command waits while another is changing the same index.
