@@ -1,14 +1,50 @@
 // The command that drives the storage engine: locators FOLDER COMMAND.
 import cli
+import file_changes
 import io
 import ./batch { Change, Heading }
 import ./batch_text
+import ./locked_folder { LockedFolder }
 import ./manifest { Generation, Manifest }
 import ./pages { Page }
 import ./store
 
 // A batch is confirmed only after the store has made it durable.
 claim before confirm(generation) { last store.apply returned saved and saved == generation }
+
+// A manifest is saved only under the exclusive lock that the one before it was read under.
+claim before store.save_manifest(_, _) inside store.init,
+    store.apply,
+    store.merge_all,
+    store.merge_if_due {
+  io.Folder.lock.calls.size == 1
+    and io.Folder.lock(shared: false) returned _
+    and store.find_manifest returned _
+}
+
+// Files are reached only through a LockedFolder, apart from clearing away killed saves.
+claim never uses files except [
+  LockedFolder.to_read,
+  LockedFolder.to_edit,
+  LockedFolder.to_create,
+  io.Folder.read,
+  io.Folder.open,
+  io.Folder.exists,
+  io.Folder.list,
+  io.Folder.list_names,
+  io.File.size,
+  io.File.read_exact,
+  io.Folder.save,
+  io.Folder.save_new,
+  io.Folder.remove,
+  io.Folder.sync,
+  file_changes.remove_temps,
+]
+
+// Each way of changing the folder has one function, whose claims say what it may do.
+claim never uses io.Folder.save except [store.save_manifest]
+claim never uses io.Folder.save_new except [store.write_segment]
+claim never uses io.Folder.remove except [store.save_and_sweep]
 
 // Keeps a book index's headings and page numbers in FOLDER.
 data Options { folder: cli.File, command: Command }

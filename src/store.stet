@@ -6,6 +6,7 @@
 import file_changes
 import io
 import ./batch { Change, Heading }
+import ./locked_folder { LockedFolder }
 import ./manifest { Entry, Generation, Manifest, StoredFile }
 import ./merging
 import ./pages { PostingList }
@@ -27,8 +28,8 @@ pub Refusal is Shown {
 
 // Makes an empty index, or keeps the one that's there.
 pub fn init(path: Path) {
-  folder = io.Folder.open_or_create(path)
-  _lock = folder.lock()
+  locked = LockedFolder.to_create(path)
+  folder = locked.folder
 
   // An existing manifest is saved again, since an earlier run may have died before it was durable.
   save_manifest(folder, find_manifest(folder) else Manifest.empty())
@@ -47,8 +48,8 @@ pub fn apply(path: Path, changes: [Change]) -> Generation {
     last save_manifest(_, saved) returned _ and saved.generation() == result
   }
 
-  folder = io.Folder.open_to_edit(path)
-  _lock = folder.lock()
+  locked = LockedFolder.to_edit(path)
+  folder = locked.folder
   current = recover(folder)
   next = current.with_batch(write_segment(folder, current, Segment.of(changes)))
   save_manifest(folder, next)
@@ -56,8 +57,8 @@ pub fn apply(path: Path, changes: [Change]) -> Generation {
 }
 
 pub fn lookup(path: Path, heading: Heading) -> PostingList {
-  folder = io.Folder.open_to_read(path)
-  _lock = folder.lock(shared: true)
+  locked = LockedFolder.to_read(path)
+  folder = locked.folder
   segments = read_manifest(folder).entries.map(entry => {
     segment_file.read_heading(open_segment(folder, entry), entry.file.directory, heading)
   })
@@ -67,8 +68,8 @@ pub fn lookup(path: Path, heading: Heading) -> PostingList {
 
 // Reads every byte of every segment in force, and returns the manifest if none is damaged.
 pub fn verify(path: Path) -> Manifest {
-  folder = io.Folder.open_to_read(path)
-  _lock = folder.lock(shared: true)
+  locked = LockedFolder.to_read(path)
+  folder = locked.folder
   current = read_manifest(folder)
   for entry in current.entries { _ = read_segment(folder, entry) }
   current
@@ -76,15 +77,15 @@ pub fn verify(path: Path) -> Manifest {
 
 // Merges all the segments into one, and removes the files that are no longer needed.
 pub fn merge_all(path: Path) {
-  folder = io.Folder.open_to_edit(path)
-  _lock = folder.lock()
+  locked = LockedFolder.to_edit(path)
+  folder = locked.folder
   merge_from(path, folder, recover(folder), 0)
 }
 
 // Merges the newest segments if enough of them have piled up. Call it after a batch.
 pub fn merge_if_due(path: Path) {
-  folder = io.Folder.open_to_edit(path)
-  _lock = folder.lock()
+  locked = LockedFolder.to_edit(path)
+  folder = locked.folder
   current = recover(folder)
   if merging.due_from(current.entries.map(entry => entry.file.size())) is some(from) {
     merge_from(path, folder, current, from)

@@ -8,7 +8,8 @@ const book: Path = "book"
 type Step = enter(List<Edit>) | merge_newest(count: u8) | power_cut(seed: u8)
 
 fn merge_newest(count: Int) {
-  folder = io.Folder.open_to_edit(book)
+  locked = LockedFolder.to_edit(book)
+  folder = locked.folder
   current = recover(folder)
   merge_from(book, folder, current, max(current.entries.size - count, 0))
 }
