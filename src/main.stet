@@ -7,6 +7,7 @@ import ./batch_text
 import ./locked_folder { LockedFolder }
 import ./manifest { Generation, Manifest }
 import ./pages { Page }
+import ./segment_file
 import ./store
 
 // A batch is confirmed only after the store has made it durable.
@@ -45,6 +46,9 @@ claim never uses files except [
 claim never uses io.Folder.save except [store.save_manifest]
 claim never uses io.Folder.save_new except [store.write_segment]
 claim never uses io.Folder.remove except [store.save_and_sweep]
+
+// No byte of a segment is used without its checksum being checked.
+claim never uses io.File.read_exact except [segment_file.read_checked]
 
 // Keeps a book index's headings and page numbers in FOLDER.
 data Options { folder: cli.File, command: Command }
