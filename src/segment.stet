@@ -20,14 +20,15 @@ pub spec fn is_live(segments: [Segment], heading: Text, page: Page) -> Bool {
   }
 }
 
-pub fn Segment.of(changes: [Change]) -> Segment {
-  claim every heading: Text {
-    every page: Page {
-      result.holds(heading, page) == batch.adds(changes, heading, page)
-    }
-  }
+// The segment has the batch's locators and deletions, and no others.
+pub spec fn Segment.is_of(self, changes: [Change]) -> Bool {
+  (every heading: Text {
+    every page: Page { @holds(heading, page) == batch.adds(changes, heading, page) }
+  }) and every page: Page { @deleted.covers(page) == batch.deletes(changes, page) }
+}
 
-  claim every page: Page { result.deleted.covers(page) == batch.deletes(changes, page) }
+pub fn Segment.of(changes: [Change]) -> Segment {
+  claim result.is_of(changes)
 
   var added = Map<Text, List<Page>>(), ranges = List<PageRange>()
   for at, change in changes {

@@ -26,6 +26,15 @@ pub Refusal is Shown {
   }
 }
 
+// A file of this segment has been saved durably, under the name and directory that `file` gives.
+spec fn has_saved(file: StoredFile, source: Segment) -> Bool {
+  any io.Folder.save_new(_, name, contents, _, durable) returned _ {
+    name == manifest.file_name(file.number)
+      and durable
+      and segment_file.stores(contents, file.directory, source)
+  }
+}
+
 // Makes an empty index, or keeps the one that's there.
 pub fn init(path: Path) {
   locked = LockedFolder.to_create(path)
@@ -40,10 +49,13 @@ pub fn init(path: Path) {
 pub fn apply(path: Path, changes: [Change]) -> Generation {
   claim before save_manifest(_, next) {
     last recover returned current
-      and last write_segment returned file
+      and last write_segment(_, _, written) returned file
+      and has_saved(file, written)
+      and written.is_of(changes)
       and next == current.with_batch(file)
   }
 
+  claim save_manifest.calls.size <= 1
   claim if succeeds {
     last save_manifest(_, saved) returned _ and saved.generation() == result
   }
@@ -172,10 +184,9 @@ fn read_segment(folder: io.Folder, entry: Entry) -> Segment {
 
 // Never replaces a file. If a stray one has the next number, that number is skipped.
 fn write_segment(folder: io.Folder, current: Manifest, new_segment: Segment) -> StoredFile {
+  claim if succeeds { has_saved(result, new_segment) }
   claim if succeeds {
-    any io.Folder.save_new(_, name, _, _, durable) returned _ {
-      name == manifest.file_name(result.number) and durable
-    }
+    every entry in current.entries { entry.file.number < result.number }
   }
 
   var number = current.next_file_number()
