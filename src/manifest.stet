@@ -58,6 +58,8 @@ pub fn Manifest.encode(self) -> List<u8> {
 
 // Returns none if the file is torn or damaged.
 pub fn decode(contents: [u8]) -> Manifest? {
+  claim if result is not none { contents.le32(0) == crc.crc32c(0, contents[4..]) }
+
   checksum = try contents.le32(0)
   body = contents[4..]
   if crc.crc32c(0, body) != checksum { return none }

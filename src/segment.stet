@@ -11,6 +11,11 @@ pub spec fn Segment.holds(self, heading: Text, page: Page) -> Bool {
   @postings.get(heading) is some(list) and list.pages.has(page)
 }
 
+// Either segment would do for a lookup of this heading.
+pub spec fn Segment.agrees_on(self, heading: Text, other: Segment) -> Bool {
+  @deleted == other.deleted and @postings.get(heading) == other.postings.get(heading)
+}
+
 // The rule of the whole engine: a locator is live if some segment holds it, and no later one
 // deletes its page.
 pub spec fn is_live(segments: [Segment], heading: Text, page: Page) -> Bool {

@@ -223,10 +223,7 @@ pub fn read_heading(file: io.File, directory_extent: Extent, heading: Text) -> S
   claim every contents: List<u8> {
     every source: Segment {
       if io.holds(file.name, contents) and stores(contents, directory_extent, source) {
-        fails io.Error
-          or (succeeds
-            and result.deleted == source.deleted
-            and result.postings.get(heading) == source.postings.get(heading))
+        fails io.Error or (succeeds and result.agrees_on(heading, source))
       }
     }
   }

@@ -9,8 +9,8 @@ import ./batch { Change, Heading }
 import ./locked_folder { LockedFolder }
 import ./manifest { Entry, Generation, Manifest, StoredFile }
 import ./merging
-import ./pages { PostingList }
-import ./segment { Segment }
+import ./pages { Page, PostingList }
+import ./segment { Segment, is_live }
 import ./segment_file { Damaged }
 
 const manifest_name = "manifest"
@@ -35,8 +35,34 @@ spec fn has_saved(file: StoredFile, source: Segment) -> Bool {
   }
 }
 
+// All that has been read from the entry's file agrees with its being a file of this segment. That's
+// true of any segment if the file was never read, so a claim can't be met by leaving one out.
+spec fn is_stored(entry: Entry, source: Segment) -> Bool {
+  any contents: List<u8> {
+    segment_file.stores(contents, entry.file.directory, source)
+      and every open_segment(_, opened) returned file {
+        opened != entry or io.holds(file.name, contents)
+      }
+  }
+}
+
+spec fn are_stored(entries: [Entry], segments: [Segment]) -> Bool {
+  segments.size == entries.size
+    and every i in 0..entries.size { is_stored(entries[i], segments[i]) }
+}
+
+spec fn lists_live(found: PostingList, segments: [Segment], heading: Text) -> Bool {
+  opaque
+  every page: Page { found.pages.has(page) == is_live(segments, heading, page) }
+}
+
 // Makes an empty index, or keeps the one that's there.
 pub fn init(path: Path) {
+  claim before save_manifest(_, next) {
+    last find_manifest returned found
+      and if found is some(kept) { next == kept } else { next.entries.is_empty() }
+  }
+
   locked = LockedFolder.to_create(path)
   folder = locked.folder
 
@@ -68,18 +94,68 @@ pub fn apply(path: Path, changes: [Change]) -> Generation {
   next.generation()
 }
 
+// The answer is that of the segments that the manifest names, oldest first, and of nothing else.
 pub fn lookup(path: Path, heading: Heading) -> PostingList {
-  locked = LockedFolder.to_read(path)
-  folder = locked.folder
-  segments = read_manifest(folder).entries.map(entry => {
-    segment_file.read_heading(open_segment(folder, entry), entry.file.directory, heading)
-  })
+  claim never uses files except [files.read, LockedFolder.to_read]
+  claim io.Folder.lock.calls.size <= 1
+  claim before open_segment(_, entry) {
+    last read_manifest returned current and current.entries.has(entry)
+  }
 
-  segment.lookup(segments, heading)
+  claim never uses io.Folder.open except [open_segment]
+  claim if succeeds {
+    last read_manifest returned current and every segments: List<Segment> {
+      if are_stored(current.entries, segments) { lists_live(result, segments, heading) }
+    }
+  }
+
+  locked = LockedFolder.to_read(path)
+  current = read_manifest(locked.folder)
+  look_in(locked.folder, current.entries, heading)
+}
+
+fn look_in(folder: io.Folder, entries: [Entry], heading: Heading) -> PostingList {
+  claim never uses files except [files.read]
+  claim every segments: List<Segment> {
+    if are_stored(entries, segments) {
+      fails io.Error or (succeeds and lists_live(result, segments, heading))
+    }
+  }
+
+  var parts = List<Segment>()
+  for at, entry in entries {
+    invariant parts.size == at
+    invariant every i in 0..at {
+      every source: Segment {
+        if is_stored(entries[i], source) { parts[i].agrees_on(heading, source) }
+      }
+    }
+
+    parts.push(read_heading(folder, entry, heading))
+  }
+
+  segment.lookup(parts, heading)
+}
+
+fn read_heading(folder: io.Folder, entry: Entry, heading: Heading) -> Segment {
+  claim every source: Segment {
+    if is_stored(entry, source) {
+      fails io.Error or (succeeds and result.agrees_on(heading, source))
+    }
+  }
+
+  segment_file.read_heading(open_segment(folder, entry), entry.file.directory, heading)
 }
 
 // Reads every byte of every segment in force, and returns the manifest if none is damaged.
 pub fn verify(path: Path) -> Manifest {
+  claim io.Folder.lock.calls.size <= 1
+  claim if succeeds {
+    last read_manifest returned current
+      and current == result
+      and every entry in result.entries { read_segment(entry: entry) returned _ }
+  }
+
   locked = LockedFolder.to_read(path)
   folder = locked.folder
   current = read_manifest(folder)
@@ -139,6 +215,18 @@ fn save_and_sweep(folder: io.Folder, next: Manifest) {
 // `init` saves a manifest before there's any segment. So segments without one aren't left from a
 // crash, and must not be taken for an empty index.
 fn find_manifest(folder: io.Folder) -> Manifest? {
+  claim if succeeds and result is some(found) {
+    last io.Folder.read(_, name, _) returned contents
+      and name == manifest_name
+      and manifest.decode(contents) == found
+  }
+
+  claim if succeeds and result is none {
+    io.Folder.read(path: manifest_name) failed io.Error { reason: :missing, .. }
+      and last io.Folder.list_names returned names
+      and every name in names { not manifest.is_segment_name(name) }
+  }
+
   contents = folder.read(manifest_name) catch io.Error { reason: :missing, .. } {
     if folder.list_names().any(name => manifest.is_segment_name(name)) {
       fail Refusal.lost_manifest(folder.name)
@@ -151,11 +239,23 @@ fn find_manifest(folder: io.Folder) -> Manifest? {
 }
 
 fn read_manifest(folder: io.Folder) -> Manifest {
+  claim if succeeds { last find_manifest returned some(found) and found == result }
+
   find_manifest(folder) else fail Refusal.no_index(folder.name)
 }
 
 // Reads the manifest for a change, and makes sure that the segments it names are there.
 fn recover(folder: io.Folder) -> Manifest {
+  claim if succeeds { last read_manifest returned found and found == result }
+  claim if succeeds {
+    every entry in result.entries {
+      any segment_file.check_directory(file, directory) returned _ {
+        file.name == folder.name_of(manifest.file_name(entry.file.number))
+          and directory == entry.file.directory
+      }
+    }
+  }
+
   current = read_manifest(folder)
   for entry in current.entries {
     segment_file.check_directory(open_segment(folder, entry), entry.file.directory)
@@ -175,6 +275,12 @@ fn save_manifest(folder: io.Folder, next: Manifest) {
 }
 
 fn open_segment(folder: io.Folder, entry: Entry) -> io.File {
+  claim if succeeds {
+    any io.Folder.open(_, name) returned file {
+      file == result and name == manifest.file_name(entry.file.number)
+    }
+  }
+
   folder.open(manifest.file_name(entry.file.number))
 }
 
