@@ -23,6 +23,11 @@ claim before store.save_manifest(_, _) inside store.init,
     and store.find_manifest returned _
 }
 
+// A merge starts from the manifest that's in force.
+claim before store.merge_from(_, _, current, _) inside store.merge_all, store.merge_if_due {
+  last store.recover returned found and found == current and store.save_manifest never called
+}
+
 // Files are reached only through a LockedFolder, apart from clearing away killed saves.
 claim never uses files except [
   LockedFolder.to_read,
@@ -44,6 +49,7 @@ claim never uses files except [
 
 // Each way of changing the folder has one function, whose claims say what it may do.
 claim never uses io.Folder.save except [store.save_manifest]
+claim never uses store.save_manifest except [store.init, store.apply, store.merge_from]
 claim never uses io.Folder.save_new except [store.write_segment]
 claim never uses io.Folder.remove except [store.save_and_sweep]
 

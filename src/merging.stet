@@ -57,14 +57,17 @@ spec fn any_deletes(run: [Segment], page: Page) -> Bool {
 
 // The run's deletions have to stay in force against any segments before it. They can be dropped
 // only if there are none.
-pub fn merge(run: [Segment], has_older: Bool) -> Segment {
-  claim every heading: Text {
-    every page: Page { result.holds(heading, page) == is_live(run, heading, page) }
-  }
+pub spec fn is_merge_of(merged: Segment, run: [Segment], has_older: Bool) -> Bool {
+  (every heading: Text {
+    every page: Page { merged.holds(heading, page) == is_live(run, heading, page) }
+  })
+    and every page: Page {
+      merged.deleted.covers(page) == (has_older and any_deletes(run, page))
+    }
+}
 
-  claim every page: Page {
-    result.deleted.covers(page) == (has_older and any_deletes(run, page))
-  }
+pub fn merge(run: [Segment], has_older: Bool) -> Segment {
+  claim is_merge_of(result, run, has_older)
 
   var merged = Segment {}
   for at, older in reverse run {
@@ -102,4 +105,26 @@ pub proof fn merging_changes_no_lookup(
   }
 
   pages.same_pages_same_list(segment.lookup(after, heading), segment.lookup(before, heading))
+}
+
+// No locator is lost or revived if `merged` replaces the segments from position `from` on.
+pub spec fn can_replace(merged: Segment, segments: [Segment], from: Int) -> Bool {
+  opaque
+  0 <= from <= segments.size and every heading: Text {
+    every page: Page {
+      is_live(segments[..from] + [merged], heading, page) == is_live(segments, heading, page)
+    }
+  }
+}
+
+// The store reads only the run, so this has to hold whatever the older segments are.
+pub proof fn a_merge_can_replace_its_run(
+  merged: Segment,
+  run: [Segment],
+  segments: [Segment],
+  from: Size,
+) {
+  require segments.size == from + run.size, is_merge_of(merged, run, has_older: from > 0)
+  require every i in 0..run.size { run[i] == segments[from + i] }
+  claim can_replace(merged, segments, from)
 }

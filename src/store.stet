@@ -181,14 +181,68 @@ pub fn merge_if_due(path: Path) {
 }
 
 fn merge_from(path: Path, folder: io.Folder, current: Manifest, from: Size) {
+  // The new manifest keeps the older entries, and names one new file in place of the rest. That
+  // file changes no lookup, whatever the segments hold.
+  claim before save_manifest(_, next) {
+    (next == current and write_segment never called)
+      or (last write_segment(_, _, merged) returned file
+        and has_saved(file, merged)
+        and next.entries
+          == current.entries[..from] + [Entry { generation: current.generation(), file }]
+        and every segments: List<Segment> {
+          if are_stored(current.entries, segments) { merging.can_replace(merged, segments, from) }
+        })
+  }
+
+  // It reads only the segments that it replaces, and does so before it writes one.
+  claim before open_segment(_, entry) {
+    from <= current.entries.size
+      and current.entries[from..].has(entry)
+      and write_segment never called
+  }
+
+  claim if succeeds and current.entries.size - from >= 2 {
+    last save_manifest(_, saved) returned _ and saved.entries.size == from + 1
+  }
+
   // What an earlier crash left goes first, since it may be taking the room that this merge needs.
   _ = file_changes.remove_temps(path)
   save_and_sweep(folder, current)
   if current.entries.size - from < 2 { return }
 
-  run = current.entries[from..].map(entry => read_segment(folder, entry))
-  file = write_segment(folder, current, merging.merge(run, has_older: from > 0))
+  file = write_segment(folder, current, read_merged(folder, current.entries, from))
   save_and_sweep(folder, current.with_merge(from, file))
+}
+
+fn read_merged(folder: io.Folder, entries: [Entry], from: Size) -> Segment {
+  require from <= entries.size
+  claim never uses files except [files.read]
+  claim every segments: List<Segment> {
+    if are_stored(entries, segments) {
+      fails io.Error or (succeeds and merging.can_replace(result, segments, from))
+    }
+  }
+
+  var run = List<Segment>()
+  for at in from..entries.size {
+    invariant run.size == at - from
+    invariant every i in 0..run.size {
+      every source: Segment {
+        if is_stored(entries[from + i], source) { run[i] == source }
+      }
+    }
+
+    run.push(read_segment(folder, entries[at]))
+  }
+
+  merged = merging.merge(run, has_older: from > 0)
+  prove every segments: List<Segment> {
+    if are_stored(entries, segments) { merging.can_replace(merged, segments, from) }
+  } by {
+    merging.a_merge_can_replace_its_run(merged, run, segments, from)
+  }
+
+  merged
 }
 
 // Only a manifest that this run has saved is known to be durable. One that it merely read may be
@@ -285,6 +339,10 @@ fn open_segment(folder: io.Folder, entry: Entry) -> io.File {
 }
 
 fn read_segment(folder: io.Folder, entry: Entry) -> Segment {
+  claim every source: Segment {
+    if is_stored(entry, source) { fails io.Error or (succeeds and result == source) }
+  }
+
   segment_file.read_all(open_segment(folder, entry), entry.file.directory)
 }
 
