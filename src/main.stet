@@ -113,6 +113,22 @@ fn apply_input(folder: Path) -> u8 {
   apply(folder, changes)
 }
 
+spec fn listing(found: [Page]) -> [u8] { found.flat_map(page => "{page}\n".bytes) }
+
+fn print_lookup(folder: Path, heading: Heading) {
+  claim if succeeds {
+    last store.lookup(folder, heading) returned found and io.printed() == listing(found.pages)
+  }
+
+  print_pages(store.lookup(folder, heading).pages)
+}
+
+fn print_pages(found: [Page]) {
+  claim io.printed() == listing(found)
+
+  for page in found { Console.print("{page}") }
+}
+
 fn print_segments(current: Manifest) {
   var previous = 0
   for entry in current.entries {
@@ -130,7 +146,7 @@ fn run(folder: Path, command: Command) -> u8 {
     :add(heading, added) => return apply(folder, [Change.add(heading, added)])
     :delete(range) => return delete(folder, range)
     :apply => return apply_input(folder)
-    :lookup(heading) => for page in store.lookup(folder, heading).pages { Console.print("{page}") }
+    :lookup(heading) => print_lookup(folder, heading)
     :merge => store.merge_all(folder)
     :verify => print_segments(store.verify(folder))
   }

@@ -4,12 +4,18 @@ import ./segment { Segment, is_live }
 
 const shortest_run = 8
 
+spec fn is_outgrown(sizes: [Int], at: Int) -> Bool {
+  0 <= at < sizes.size and sizes[at] <= sizes[at + 1..].sum()
+}
+
 // Given the segments' file sizes, returns the position from which the newest are due to be merged.
 // A segment is rewritten only once the newer ones together are as large. So the number of segments
 // grows with the logarithm of the index's size, and so does the number of times that each is
 // copied.
 pub fn due_from(sizes: [Int]) -> Size? {
   claim if result is some(from) { sizes.size - from >= shortest_run }
+  claim if result is some(from) { is_outgrown(sizes, from) }
+  claim every at in 0..(result else sizes.size - shortest_run + 1) { not is_outgrown(sizes, at) }
 
   for from in 0..=sizes.size - shortest_run {
     if sizes[from] <= sizes[from + 1..].sum() { return from }
