@@ -13,6 +13,7 @@ test "each kind of mistake" {
   expect parse_line([0xff]) fails :not_utf8
   expect parse_line(each("remove 4", "add", "delete")) fails :unknown_change
   expect parse_line(each("add : 4", "add a\tb: 4")) fails :bad_heading
+  expect parse_line(each("add a\u{202e}b: 4", "add a\u{200f}b: 4")) fails :bad_heading
 }
 
 test "a page is a whole number from 1 up" {

@@ -1,4 +1,5 @@
 // These tests run the real command on a simulated machine.
+import codec
 import tasks
 import server/scenarios {
   CommandResult, check_all_or_nothing, check_concurrent, power_loss, main_host, read_file_bytes,
@@ -71,11 +72,24 @@ test "init keeps an index that's already there" with scenarios {
 
 test "a wrong command line saves nothing" with scenarios {
   with_index(() => {
-    for wrong in ["add whales", "add whales 0", "add whales 3 x", "add '' 3", "add ' whales' 3"] {
+    for wrong in [
+      "add whales", "add whales 0", "add whales 3 x", "add '' 3", "add ' whales' 3",
+      "add 'whales ' 3",
+    ] {
       expect run_command("book {wrong}").exit_code == 2
     }
 
     expect run_command("book add whales 3") == printed("generation 1\n")
+  })
+}
+
+test "headings are compared byte for byte" with scenarios {
+  with_index(() => {
+    _ = run_command("book apply", input: "add caf\u{e9}: 1\nadd cafe\u{301}: 2\nadd -ism: 3\n")
+    expect run_command("book lookup caf\u{e9}") == printed("1\n")
+    expect run_command("book lookup cafe\u{301}") == printed("2\n")
+    expect run_command("book lookup caf") == printed("")
+    expect run_command("book lookup -- -ism") == printed("3\n")
   })
 }
 
@@ -200,13 +214,73 @@ test "a damaged or missing file is reported, and nothing is built on it" with sc
     path = "book/{harm.file}"
     if harm.contents is some(contents) { write_file(path, contents) } else { remove_file(path) }
 
-    _ = run_command("book init")
+    expect run_command("book init")
+      == if harm.file == "manifest" { failed(harm.message) } else { CommandResult {} }
+    expect run_command("book verify") == failed(harm.message)
     expect run_command("book lookup whales") == failed(harm.message)
     expect run_command("book add whales 2") == failed("the batch isn't confirmed: {harm.message}")
 
     write_file("book/segment-000002", "may be needed for a rescue")
     expect run_command("book merge") == failed(harm.message)
     expect files_in_book().has("segment-000002")
+  })
+}
+
+test "damage to an older segment's directory stops a batch, and isn't read as no deletions"
+    with scenarios {
+  with_index(() => {
+    for command in ["add whales 41", "delete 40-58", "add whales 3"] {
+      _ = run_command("book {command}")
+    }
+
+    intact = read_file_bytes("book/segment-000002") else panic("the deletion saves one")
+    var damaged = copy intact
+    damaged[damaged.size - 1] ^= 1
+    write_file("book/segment-000002", damaged)
+
+    message = `"book/segment-000002" is damaged`
+    expect run_command("book lookup whales") == failed(message)
+    expect run_command("book add whales 2") == failed("the batch isn't confirmed: {message}")
+    expect run_command("book merge") == failed(message)
+
+    // The refusals changed nothing, so a copy from a backup mends the index.
+    write_file("book/segment-000002", intact)
+    expect run_command("book add whales 2") == printed("generation 4\n")
+    expect run_command("book lookup whales") == printed("2\n3\n")
+  })
+}
+
+// The proofs would still pass if the writer and the readers changed their format together, which
+// would lose every batch that's already on someone's disk. The first version wrote these files.
+const first_version_files: List<(Text, Text)> = [
+  (
+    "manifest",
+    "8ebd276581abeda2023604a9fd02821924766b8387ab02c7fcfa1b434a8293182b18250303821924766b8387ab02"
+      + "c7fcfa1b7f8259d911182d04",
+  ),
+  (
+    "segment-000003",
+    "827a545d88812f3ee9030c0029002c01467768616c6573827a545d88812f3eea017011010045c38667697282ceb7"
+      + "bbd0a1024af064fa467768616c65738387ab02c7fcfa1b3a959e4b00182b81146860",
+  ),
+  (
+    "segment-000004",
+    "827a545d88812f3e412a467768616c657382ceb7bbd0a1024af064fa467768616c65738387ab02c7fcfa1be08f84"
+      + "7d0011811468a102c090f8bb1828183a",
+  ),
+]
+
+test "an index that the first version wrote is still read" with scenarios {
+  with_index(() => {
+    for (name, hex) in first_version_files {
+      write_file("book/{name}", codec.from_hex(hex) else panic("it's hex"))
+    }
+
+    expect run_command("book lookup whales") == printed("12\n42\n300\n")
+    expect run_command("book lookup Ægir") == printed("70000\n")
+    expect run_command("book add whales 7") == printed("generation 4\n")
+    expect run_command("book merge") == CommandResult {}
+    expect run_command("book lookup whales") == printed("7\n12\n42\n300\n")
   })
 }
 

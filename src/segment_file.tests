@@ -81,3 +81,16 @@ test "another segment's file is noticed" {
   other = encode(Segment.of([Change.add("whales", [2])]))
   expect read_all(file_holding(other.contents), expected.directory) fails Damaged { .. }
 }
+
+test "bytes that aren't a directory or a block are refused, even with the right checksum" {
+  junk: List<u8> = [0xff, 0xff]
+  extent = extent_from(junk, 0)
+  expect read_all(file_holding(junk), extent) fails Damaged { .. }
+
+  past_the_end = Extent { ..extent, offset: 1000 }
+  blocks = [Block { first_heading: "Ahab", extent: each(extent, past_the_end) }]
+  contents = concat([junk, bytes.encode(Directory { blocks, deleted: RangeSet.of([]) })])
+  directory = extent_from(contents, junk.size)
+  expect read_all(file_holding(contents), directory) fails Damaged { .. }
+  expect read_heading(file_holding(contents), directory, "Ahab") fails Damaged { .. }
+}
