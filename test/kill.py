@@ -14,6 +14,7 @@ import signal
 import subprocess
 import sys
 import time
+from pathlib import Path
 
 COMMAND = [os.environ["PROGRAM"], "book"]
 HEADINGS = ["whales", "whales, baleen", "Ægir"]
@@ -140,11 +141,16 @@ def kill_at_each_call(command, lines, after, expected_stages):
     before = fill_until_merge_is_near()
     shutil.copytree("book", "original")
 
-    stages = []
+    stages, previous = [], None
     for calls in itertools.count():
         shutil.rmtree("book")
         shutil.copytree("original", "book")
         output, has_finished = run_and_kill_after(command, lines, calls)
+        left = (output, {path.name: path.read_bytes() for path in Path("book").iterdir()})
+        if left == previous and not has_finished:
+            continue  # The last call changed nothing, so this state has been checked.
+
+        previous = left
         stages.append(stage_of_book() + (", confirmed" if output else ""))
 
         found = stored()
