@@ -51,6 +51,13 @@ spec fn are_stored(entries: [Entry], segments: [Segment]) -> Bool {
     and every i in 0..entries.size { is_stored(entries[i], segments[i]) }
 }
 
+// A damaged file is that of no segment, so the claims that rest on `is_stored` say nothing of it.
+spec fn met_no_damage() -> Bool {
+  segment_file.read_checked never failed
+    and segment_file.read_directory never failed
+    and segment_file.read_block never failed
+}
+
 spec fn lists_live(found: PostingList, segments: [Segment], heading: Text) -> Bool {
   opaque
   every page: Page { found.pages.has(page) == is_live(segments, heading, page) }
@@ -103,6 +110,7 @@ pub fn lookup(path: Path, heading: Heading) -> PostingList {
   }
 
   claim never uses io.Folder.open except [open_segment]
+  claim if succeeds { met_no_damage() }
   claim if succeeds {
     last read_manifest returned current and every segments: List<Segment> {
       if are_stored(current.entries, segments) { lists_live(result, segments, heading) }
@@ -150,6 +158,7 @@ fn read_heading(folder: io.Folder, entry: Entry, heading: Heading) -> Segment {
 // Reads every byte of every segment in force, and returns the manifest if none is damaged.
 pub fn verify(path: Path) -> Manifest {
   claim io.Folder.lock.calls.size <= 1
+  claim if succeeds { met_no_damage() }
   claim if succeeds {
     last read_manifest returned current
       and current == result
@@ -201,6 +210,7 @@ fn merge_from(path: Path, folder: io.Folder, current: Manifest, from: Size) {
       and write_segment never called
   }
 
+  claim before save_manifest(_, _) { met_no_damage() }
   claim if succeeds and current.entries.size - from >= 2 {
     last save_manifest(_, saved) returned _ and saved.entries.size == from + 1
   }
@@ -301,6 +311,7 @@ fn read_manifest(folder: io.Folder) -> Manifest {
 // Reads the manifest for a change, and makes sure that the segments it names are there.
 fn recover(folder: io.Folder) -> Manifest {
   claim if succeeds { last read_manifest returned found and found == result }
+  claim if succeeds { met_no_damage() }
   claim if succeeds {
     every entry in result.entries {
       any segment_file.check_directory(file, directory) returned _ {
@@ -319,6 +330,7 @@ fn recover(folder: io.Folder) -> Manifest {
 }
 
 fn save_manifest(folder: io.Folder, next: Manifest) {
+  claim io.Folder.save.calls.size <= 1
   claim if succeeds {
     any io.Folder.save(_, name, contents, _, durable) returned _ {
       name == manifest_name and contents == next.encode() and durable
