@@ -23,6 +23,7 @@
 ## Other rules
 - A heading can't be blank, or have control characters or marks that change the direction of text.
   Spaces around it are dropped in a batch's line, and refused on the command line.
+- On the command line, a heading that begins with a hyphen needs `--` before it.
 - In a batch's line, the last colon ends the heading, so a heading may have colons of its own.
 - A range is written in full. `140-58` is refused, and isn't read as 140 to 158.
 - A batch with a mistake in any line, or with no changes, is refused whole and uses no generation.
@@ -37,3 +38,4 @@
 - After a batch, the newest eight or more segments are merged if the oldest of them is no larger than
   the rest together. If that merge fails, the batch stands, with a warning and exit code 0.
 - A command waits while another is changing the same index.
+- An index that an earlier version wrote stays readable.

@@ -53,21 +53,50 @@ For segments in memory:
 - A batch's locators survive its own deletions and all earlier ones. It removes every older locator
   on the pages that it deletes, and changes nothing else.
 - Merging any run of neighboring segments changes no lookup, whatever batches come after it.
+- A merge is due at the oldest run of the newest eight or more segments whose first is no larger than
+  the rest together, and never otherwise.
 
 For the files:
-- A batch is confirmed only after the durable saves of a new segment file, and then of a manifest
-  that adds it, have both succeeded.
-- A batch's generation is above all those in the manifest that it's added to, and a merge leaves the
-  manifest's generation as it was. A manifest decodes to what was encoded.
-- The sweep of old segments removes only files that are named like segments, and that aren't in the
+- **Format.** A segment's file reads back as it was written, whole or for one heading, unless a read
+  fails. A manifest decodes to what was encoded.
+- **Batches.** A batch is confirmed only after two durable saves have succeeded: first a new file
+  that holds just that batch's locators and deletions, and then the manifest that was read, with that
+  file added. Its generation is above all the others there.
+- **Lookups.** A lookup opens only segments that the manifest names. If their files are intact, it
+  prints the pages that the first rule above gives for all of them, oldest first.
+- **Merges.** A merge reads only the segments that it replaces. It durably saves one new file, and
+  then a manifest that names it in their place, with the older entries and the generation as they
+  were. If the files that it read were intact, no lookup changes, whatever the older ones hold.
+- **Sweeps.** The sweep removes only files that are named like segments, and that aren't in the
   manifest that it has just saved.
+- **Locks.** A manifest is saved only under the exclusive lock that the one before it was read under.
+  A lookup or `verify` does all its reading under one lock.
+- **Init.** `init` saves the manifest that it found. It saves an empty one only if the folder has no
+  manifest and no segments.
+- **Damage.** A lookup or `verify` fails if it meets damage in a segment, and a merge then saves no
+  further manifest. A batch or a merge first checks the directory of every segment in force.
+
+The compiler also checks that there's no other way to open the folder without its lock, to save or
+remove a file in it, or to read a segment's bytes without checking them. The one exception is the
+library call that clears away the temporary files of killed saves.
+
+### Where the proofs stop
+- Each is about one command. That the next command finds the files that this one saved is up to the
+  library's saves and locks, and the operating system. So no proof covers a crash, or joins a batch
+  to a later lookup.
+- They say what a command does if it gets that far, and not that it will succeed.
+- They begin at the folder, heading and changes that the store is given.
 
 ## What's only tested
 - That confirmed batches survive and others are all or nothing. The tests simulate kills, power cuts
-  and disk faults at the file operations, and also kill the real program at random.
-- That a segment's file reads back as it was written, and that the store hands the right segments to
-  the proved lookup and merge. The store is compared with a plain model on generated histories.
-- That stray files are ignored, that overlapping runs take turns, when merges happen, and how
-  commands and batches are read.
+  and disk faults at the file operations. test/kill.py also kills the real program at random, and
+  then before each system call of a batch and of a merge, and fails unless those kills met every stage
+  of the writing. That second part needs ptrace, and the script reports a skip without it.
+- That whole histories of batches, merges and power cuts agree with a plain model, that valid
+  commands succeed, and that an index from the first version is still read.
+- That the lock makes overlapping runs take turns, that stray files don't get in a batch's way, and
+  that a merge runs when it's due and clears the leftovers.
+- How commands and batches are read, the messages and exit codes, and what `verify` prints.
 
-Damage is checked at run time: whatever is read from the index has to match its CRC-32C.
+Damage is checked at run time: whatever is read from the index has to match its CRC-32C. That this
+notices a flipped bit, a torn file or another segment's file is only tested.
