@@ -62,6 +62,16 @@ test "a batch with a mistake, or with no changes, saves nothing" with scenarios 
   })
 }
 
+test "a reflow isn't confirmed without the replacements that follow a comment" with scenarios {
+  with_index(() => {
+    _ = run_command("book add whales 12 41")
+    message = "locators: line 2: a line has to end with LF or CR LF, and have no other line break\n"
+    expect run_command("book apply", input: "delete 40-58\n# Chapter 3\radd whales: 44\r")
+      == CommandResult { exit_code: 2, stderr: message }
+    expect run_command("book lookup whales") == printed("12\n41\n")
+  })
+}
+
 test "init keeps an index that's already there" with scenarios {
   with_index(() => {
     _ = run_command("book add whales 7")
