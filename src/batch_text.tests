@@ -30,3 +30,44 @@ test "a range is never guessed at" {
 test "any heading can be entered in a batch" (heading: Heading, page: Page) {
   expect parse_line("add {heading}: {page}") == Change.add(heading, [page])
 }
+
+// Unicode's mandatory line breaks. An editor may show any of them as the end of a line.
+table Ending          | text: Str  | is_usual: Bool {
+  lf                  | "\n"       | true
+  cr_lf               | "\r\n"     | true
+  cr                  | "\r"       | false
+  vertical_tab        | "\u{b}"    | false
+  form_feed           | "\u{c}"    | false
+  next_line           | "\u{85}"   | false
+  line_separator      | "\u{2028}" | false
+  paragraph_separator | "\u{2029}" | false
+}
+
+type Line = blank | comment | add(Page) | delete(Page)
+
+test "however its lines end, a batch is read in full or refused" (lines: List<(Line, Ending)>) {
+  var text = "", expected = List<Change>()
+  for (line, ending) in lines {
+    match line {
+      :blank => {}
+      :comment => text.add("# Chapter 3")
+      :add(page) => {
+        text.add("add whales: {page}")
+        expected.push(Change.add("whales", [page]))
+      }
+      :delete(page) => {
+        text.add("delete {page}")
+        expected.push(deletion(page, page))
+      }
+    }
+
+    text.add(ending.text)
+  }
+
+  found = text.lines().filter_map(line => parse_line(line)) catch _ {
+    expect lines.any(((_, ending)) => not ending.is_usual)
+    return
+  }
+
+  expect found == expected
+}
