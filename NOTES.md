@@ -25,6 +25,8 @@
   Spaces around it are dropped in a batch's line, and refused on the command line.
 - On the command line, a heading that begins with a hyphen needs `--` before it.
 - In a batch's line, the last colon ends the heading, so a heading may have colons of its own.
+- A batch's lines end with LF or CR LF. Any other line break inside a line, such as a lone CR, is a
+  mistake, even in a comment.
 - A range is written in full. `140-58` is refused, and isn't read as 140 to 158.
 - A batch with a mistake in any line, or with no changes, is refused whole and uses no generation.
 - Looking up an unknown heading prints nothing, and succeeds.

@@ -8,6 +8,7 @@ import ./pages { Page, PageRange }
 
 pub table Problem | message: LogLine {
   not_utf8        | "this isn't UTF-8"
+  line_break      | "a line has to end with LF or CR LF, and have no other line break"
   unknown_change  | "expected `add HEADING: PAGE...` or `delete FIRST-LAST`"
   bad_heading     | "a heading can't be blank or have control characters"
   bad_pages       | "expected a colon and then page numbers from 1 up, with spaces between them"
@@ -32,9 +33,14 @@ fn parse_addition(text: Str) -> Change {
   :add(heading, added)
 }
 
+fn is_line_break(char: Char) -> Bool { char is '\n'..='\r' | '\u{85}' | '\u{2028}' | '\u{2029}' }
+
 // Returns none for a blank line or a comment.
 pub fn parse_line(line: [u8]) -> Change? {
   text = (line.utf8() else fail Problem.not_utf8).trim()
+
+  // An editor would show what follows a break as a line of its own, so a comment mustn't hide it.
+  if text.chars.any(char => is_line_break(char)) { fail Problem.line_break }
   if text.is_empty() or text.starts_with("#") { return none }
 
   match text.cut(' ') {
