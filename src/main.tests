@@ -103,6 +103,17 @@ test "headings are compared byte for byte" with scenarios {
   })
 }
 
+// A word processor that's set to French puts a no-break space before each colon.
+test "a no-break space isn't part of the heading beside it, or a heading by itself" with scenarios {
+  with_index(() => {
+    _ = run_command("book apply", input: "add baleines\u{a0}: 41\n")
+    expect run_command("book lookup baleines") == printed("41\n")
+    expect run_command("book add 'baleines\u{a0}' 42").exit_code == 2
+    expect run_command("book lookup 'baleines\u{a0}'").exit_code == 2
+    expect run_command("book add '\u{a0}' 42").exit_code == 2
+  })
+}
+
 test "a folder with no index isn't taken for an empty one" with scenarios {
   with_index(() => {
     write_file("letters/to-ahab", "")
