@@ -71,3 +71,22 @@ test "however its lines end, a batch is read in full or refused" (lines: List<(L
 
   expect found == expected
 }
+
+// Unicode's space separators, and the tab.
+const spaces = "\t \u{a0}\u{1680}\u{2000}\u{2001}\u{2002}\u{2003}\u{2004}\u{2005}\u{2006}\u{2007}"
+  + "\u{2008}\u{2009}\u{200a}\u{202f}\u{205f}\u{3000}"
+
+test "no kind of space around a heading makes it another heading" (heading: Heading) {
+  space = each(spaces.char_list())
+  for padded in ["{space}{heading}", "{heading}{space}", " {space} {heading} {space} "] {
+    expect parse_line("add {padded}: 4") == Change.add(heading, [4])
+    expect Heading.of(padded) is none
+  }
+}
+
+test "a heading can't be blank, with spaces of any width" {
+  widths = (spaces + "\u{200b}\u{2060}\u{feff}").char_list()
+  blank = "{each(widths)}{each(widths)}"
+  expect Heading.of(blank) is none
+  expect parse_line("add {blank}: 4") fails :bad_heading
+}
