@@ -22,7 +22,8 @@
 
 ## Other rules
 - A heading can't be blank, or have control characters or marks that change the direction of text.
-  Spaces around it are dropped in a batch's line, and refused on the command line.
+  Spaces around it, including no-break and wide ones, are dropped in a batch's line, and refused on
+  the command line. But a lookup still finds a heading that an earlier version saved with them.
 - On the command line, a heading that begins with a hyphen needs `--` before it.
 - In a batch's line, the last colon ends the heading, so a heading may have colons of its own.
 - A batch's lines end with LF or CR LF. Any other line break inside a line, such as a lone CR, is a

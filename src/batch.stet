@@ -1,4 +1,5 @@
 // A batch is a list of changes that take effect together. Their order doesn't matter.
+import unicode
 import ./pages { Page, PageRange }
 
 // A heading has to fit on a batch's line, which ignores the spaces around it.
@@ -7,9 +8,8 @@ pub type Heading = Text
     "a heading is one line of UTF-8 text, with no control characters and no space at either end"
 
 fn is_heading(text: Str) -> Bool {
-  not text.is_empty()
-    and not text.starts_with(" ")
-    and not text.ends_with(" ")
+  not text.is_blank()
+    and unicode.trim(text) == text
     and not text.chars.any(char => char.is_unsafe_to_print())
 }
 

@@ -3,6 +3,7 @@
 //     # Chapter 3 was reflowed.
 //     delete 40-58
 //     add whales, baleen: 41 44
+import unicode
 import ./batch { Change, Heading }
 import ./pages { Page, PageRange }
 
@@ -27,7 +28,7 @@ pub fn parse_range(text: Str) -> PageRange? {
 // The last colon ends the heading, so a heading may have colons and digits of its own.
 fn parse_addition(text: Str) -> Change {
   (name, some(numbers)) = text.cut_last(':') else fail Problem.bad_pages
-  heading = Heading.of(name.trim()) else fail Problem.bad_heading
+  heading = Heading.of(unicode.trim(name)) else fail Problem.bad_heading
   added = numbers.words().map(word => parse_page(word) else fail Problem.bad_pages)
   if added.is_empty() { fail Problem.bad_pages }
   :add(heading, added)

@@ -64,7 +64,7 @@ type Command =
   | add(heading: Heading, pages: SomePages)  // add locators, as one batch
   | delete(range: Text)  // delete every locator on some pages, such as 40-58, as one batch
   | apply  // read lines of `add HEADING: PAGE...` and `delete FIRST-LAST`, as one batch
-  | lookup(heading: Heading)  // print a heading's pages in order
+  | lookup(heading: Text)  // print a heading's pages in order
   | merge  // merge all the segments into one, to save space
   | verify  // read the whole index for damage, and list its segments
 
@@ -115,12 +115,19 @@ fn apply_input(folder: Path) -> u8 {
 
 spec fn listing(found: [Page]) -> [u8] { found.flat_map(page => "{page}\n".bytes) }
 
-fn print_lookup(folder: Path, heading: Heading) {
+fn print_lookup(folder: Path, heading: Text) -> u8 {
   claim if succeeds {
     last store.lookup(folder, heading) returned found and io.printed() == listing(found.pages)
   }
 
-  print_pages(store.lookup(folder, heading).pages)
+  // An older index may have headings that can't be entered now, so look before refusing one.
+  found = store.lookup(folder, heading).pages
+  print_pages(found)
+  if found.is_empty() and Heading.of(heading) is none {
+    return io.report(2, "locators: a heading is printable text, with no space at either end")
+  }
+
+  0
 }
 
 fn print_pages(found: [Page]) {
@@ -146,7 +153,7 @@ fn run(folder: Path, command: Command) -> u8 {
     :add(heading, added) => return apply(folder, [Change.add(heading, added)])
     :delete(range) => return delete(folder, range)
     :apply => return apply_input(folder)
-    :lookup(heading) => print_lookup(folder, heading)
+    :lookup(heading) => return print_lookup(folder, heading)
     :merge => store.merge_all(folder)
     :verify => print_segments(store.verify(folder))
   }

@@ -93,6 +93,15 @@ test "a wrong command line saves nothing" with scenarios {
   })
 }
 
+test "a lookup of what can't be a heading is refused, and isn't taken for an unknown one"
+    with scenarios {
+  wrong = each("", " whales", "whales ", "wha\tles")
+  with_index(() => {
+    message = "locators: a heading is printable text, with no space at either end\n"
+    expect run_command("book lookup '{wrong}'") == CommandResult { exit_code: 2, stderr: message }
+  })
+}
+
 test "headings are compared byte for byte" with scenarios {
   with_index(() => {
     _ = run_command("book apply", input: "add caf\u{e9}: 1\nadd cafe\u{301}: 2\nadd -ism: 3\n")
@@ -302,6 +311,21 @@ test "an index that the first version wrote is still read" with scenarios {
     expect run_command("book add whales 7") == printed("generation 4\n")
     expect run_command("book merge") == CommandResult {}
     expect run_command("book lookup whales") == printed("7\n12\n42\n300\n")
+  })
+}
+
+test "a heading that an earlier version saved with a no-break space is still found" with scenarios {
+  manifest_hex = "3a46f2c481abeda1023604a9fd01821924766b8387ab02c7fcfa1b1e3d240715182801"
+  segment_hex = "827a545d88812f3e41294a62616c65696e6573c2a082ceb7bbd0a1024af064fa4a62616c65696e6573"
+    + "c2a08387ab02c7fcfa1b80a10ef1001581146860"
+
+  with_index(() => {
+    write_file("book/manifest", codec.from_hex(manifest_hex) else panic("it's hex"))
+    write_file("book/segment-000001", codec.from_hex(segment_hex) else panic("it's hex"))
+    _ = run_command("book add baleines 7")
+    expect run_command("book merge") == CommandResult {}
+    expect run_command("book lookup 'baleines\u{a0}'") == printed("41\n")
+    expect run_command("book lookup baleines") == printed("7\n")
   })
 }
 

@@ -5,7 +5,7 @@
 // Each call locks the folder and starts from the manifest, which is all the recovery there is.
 import file_changes
 import io
-import ./batch { Change, Heading }
+import ./batch { Change }
 import ./locked_folder { LockedFolder }
 import ./manifest { Entry, Generation, Manifest, StoredFile }
 import ./merging
@@ -102,7 +102,7 @@ pub fn apply(path: Path, changes: [Change]) -> Generation {
 }
 
 // The answer is that of the segments that the manifest names, oldest first, and of nothing else.
-pub fn lookup(path: Path, heading: Heading) -> PostingList {
+pub fn lookup(path: Path, heading: Text) -> PostingList {
   claim never uses files except [files.read, LockedFolder.to_read]
   claim io.Folder.lock.calls.size <= 1
   claim before open_segment(_, entry) {
@@ -122,7 +122,7 @@ pub fn lookup(path: Path, heading: Heading) -> PostingList {
   look_in(locked.folder, current.entries, heading)
 }
 
-fn look_in(folder: io.Folder, entries: [Entry], heading: Heading) -> PostingList {
+fn look_in(folder: io.Folder, entries: [Entry], heading: Text) -> PostingList {
   claim never uses files except [files.read]
   claim every segments: List<Segment> {
     if are_stored(entries, segments) {
@@ -145,7 +145,7 @@ fn look_in(folder: io.Folder, entries: [Entry], heading: Heading) -> PostingList
   segment.lookup(parts, heading)
 }
 
-fn read_heading(folder: io.Folder, entry: Entry, heading: Heading) -> Segment {
+fn read_heading(folder: io.Folder, entry: Entry, heading: Text) -> Segment {
   claim every source: Segment {
     if is_stored(entry, source) {
       fails io.Error or (succeeds and result.agrees_on(heading, source))
