@@ -71,5 +71,8 @@ pub proof fn reads_back(saved: Manifest) { claim decode(saved.encode()) == saved
 pub fn file_name(number: Int) -> Text { "segment-{number.zero_pad(6)}" }
 
 pub fn is_segment_name(name: Str) -> Bool {
+  claim result == any number: Int { number >= 0 and name == file_name(number) }
+  claim if result { name.starts_with("segment-") }
+
   name.strip_prefix("segment-")?.parse_digits(10) is some(number) and name == file_name(number)
 }

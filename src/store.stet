@@ -264,6 +264,8 @@ fn save_and_sweep(folder: io.Folder, next: Manifest) {
       and every entry in saved.entries { manifest.file_name(entry.file.number) != name }
   }
 
+  claim before io.Folder.remove(_, name, _) { name != manifest_name }
+
   save_manifest(folder, next)
   for found in folder.list() {
     if found.stat.kind is :file
