@@ -55,6 +55,7 @@ claim never uses io.Folder.remove except [store.save_and_sweep]
 
 // No byte of a segment is used without its checksum being checked.
 claim never uses io.File.read_exact except [segment_file.read_checked]
+claim never uses io.Folder.read except [store.find_manifest]
 
 // Keeps a book index's headings and page numbers in FOLDER.
 data Options { folder: cli.File, command: Command }

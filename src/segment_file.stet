@@ -97,6 +97,11 @@ fn read_checked(file: io.File, extent: Extent) -> List<u8> {
 }
 
 fn read_directory(file: io.File, extent: Extent) -> Directory {
+  claim if succeeds { read_checked(file, extent) returned _ }
+  claim if succeeds {
+    any io.File.size(sized) returned size { sized == file and size == extent.offset + extent.size }
+  }
+
   claim every contents: List<u8> {
     every expected: Directory {
       if io.holds(file.name, contents) and ends_with_directory(contents, extent, expected) {
@@ -143,7 +148,11 @@ fn read_block(file: io.File, block: Block) -> List<Posting> {
 }
 
 // A quick check, which doesn't read the blocks.
-pub fn check_directory(file: io.File, extent: Extent) { _ = read_directory(file, extent) }
+pub fn check_directory(file: io.File, extent: Extent) {
+  claim if succeeds { read_directory(file, extent) returned _ }
+
+  _ = read_directory(file, extent)
+}
 
 fn add_postings(edit found: Segment, take postings: List<Posting>) {
   claim found.deleted == old found.deleted

@@ -281,6 +281,7 @@ fn save_and_sweep(folder: io.Folder, next: Manifest) {
 // `init` saves a manifest before there's any segment. So segments without one aren't left from a
 // crash, and must not be taken for an empty index.
 fn find_manifest(folder: io.Folder) -> Manifest? {
+  claim before io.Folder.read(_, name, _) { name == manifest_name }
   claim if succeeds and result is some(found) {
     last io.Folder.read(_, name, _) returned contents
       and name == manifest_name
