@@ -13,9 +13,9 @@ spec fn is_outgrown(sizes: [Int], at: Int) -> Bool {
 // grows with the logarithm of the index's size, and so does the number of times that each is
 // copied.
 pub fn due_from(sizes: [Int]) -> Size? {
-  claim if result is some(from) { sizes.size - from >= shortest_run }
+  claim if result is some(from) { sizes.size - from >= 8 }
   claim if result is some(from) { is_outgrown(sizes, from) }
-  claim every at in 0..(result else sizes.size - shortest_run + 1) { not is_outgrown(sizes, at) }
+  claim every at in 0..(result else sizes.size - 8 + 1) { not is_outgrown(sizes, at) }
 
   for from in 0..=sizes.size - shortest_run {
     if sizes[from] <= sizes[from + 1..].sum() { return from }
