@@ -7,6 +7,20 @@
   locator is one whole number from 1 up.
 - **Are "Whales" and "whales" one heading?** No. Indexers do tell "Turkey" from "turkey", so
   headings are compared byte for byte. That also keeps apart the two Unicode spellings of "é".
+- **Should a batch have to say where it ends?** Today it ends where its input does. So if the program
+  that pipes it in dies, the part that arrived is confirmed: a reflow can lose its replacements, and
+  `412` can be saved as `41`. A required last line, such as `end`, would stop that, but would refuse
+  every batch that's written as they are now.
+- **Should a heading with a colon need quotes in a batch?** Today the last colon ends the heading. So
+  `add whales: 41 # was: 40` is confirmed, as page 40 of the heading `whales: 41 # was`, and
+  `add Genesis 1:3` as page 3 of `Genesis 1`. No command lists the headings, so such a slip is hard
+  to find.
+- **Should there be a way to rescue an index with a damaged block?** Today only a backup mends it.
+  Batches are still confirmed, but every merge that includes that segment fails, so their files pile
+  up. A rescue would have to give up that block's locators.
+- **Should a waiting batch go ahead of new readers?** Today it doesn't, so it waits for as long as
+  lookups or runs of `verify` keep overlapping. That takes a very large index and several busy
+  readers. Letting it go first would need a second lock.
 
 ## Rules that must always hold
 1. A lookup gives me the pages that I entered for that heading and haven't deleted since, in rising
@@ -40,5 +54,9 @@
   were killed. It leaves any other file in the folder alone.
 - After a batch, the newest eight or more segments are merged if the oldest of them is no larger than
   the rest together. If that merge fails, the batch stands, with a warning and exit code 0.
-- A command waits while another is changing the same index.
+- A merge saves the manifest before it removes stray segments, so it can't free a disk that has no
+  room at all.
+- A new segment gets the usual permissions of a new file. To keep an index private, restrict its
+  folder.
+- A command waits while another is changing the same index, and a change also waits for readers.
 - An index that an earlier version wrote stays readable.

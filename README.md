@@ -29,7 +29,8 @@ $ locators book lookup "whales, baleen"
 
 A deletion removes only what earlier batches added, so the order of a batch's lines doesn't matter.
 The line `generation N` confirms that a batch is on disk. A batch that wasn't confirmed is there
-whole or not at all, and it's safe to enter it again before any other.
+whole or not at all, and it's safe to enter it again before any other. `apply` can't tell when its
+input was cut short, so if another program makes the batch, save it to a file and check that first.
 
 The exit code is 1 if the index can't be read or written, 2 for a mistake in the command or the
 batch, 3 if a batch was saved but its confirmation couldn't be printed, and 101 if other output was
@@ -68,13 +69,14 @@ For the files:
   then a manifest that names it in their place, with the older entries and the generation as they
   were. If the files that it read were intact, no lookup changes, whatever the older ones hold.
 - **Sweeps.** The sweep removes only files that are named like segments, and that aren't in the
-  manifest that it has just saved.
+  manifest that it has just saved. It never removes the manifest.
 - **Locks.** A manifest is saved only under the exclusive lock that the one before it was read under.
   A lookup or `verify` does all its reading under one lock.
 - **Init.** `init` saves the manifest that it found. It saves an empty one only if the folder has no
   manifest and no segments.
 - **Damage.** A lookup or `verify` fails if it meets damage in a segment, and a merge then saves no
-  further manifest. A batch or a merge first checks the directory of every segment in force.
+  further manifest. A batch or a merge first checks the size and the directory's checksum of every
+  segment in force.
 
 The compiler also checks that there's no other way to open the folder without its lock, to save or
 remove a file in it, or to read a segment's bytes without checking them. The one exception is the
@@ -95,8 +97,9 @@ library call that clears away the temporary files of killed saves.
 - That whole histories of batches, merges and power cuts agree with a plain model, that valid
   commands succeed, and that an index from the first version is still read.
 - That the lock makes overlapping runs take turns, that stray files don't get in a batch's way, and
-  that a merge runs when it's due and clears the leftovers.
+  that a merge runs when it's due, takes every segment when asked to, and clears the leftovers.
 - How commands and batches are read, the messages and exit codes, and what `verify` prints.
 
 Damage is checked at run time: whatever is read from the index has to match its CRC-32C. That this
-notices a flipped bit, a torn file or another segment's file is only tested.
+notices a flipped bit, a torn file or another segment's file is only tested. So is the refusal of
+bytes that match their checksum but can't be decoded.
