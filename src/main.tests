@@ -19,6 +19,10 @@ fn failed(message: Str) -> CommandResult {
   CommandResult { exit_code: 1, stderr: "locators: {message}\n" }
 }
 
+fn refused(message: Str) -> CommandResult {
+  CommandResult { exit_code: 2, stderr: "locators: {message}\n" }
+}
+
 fn files_in_book() -> List<Text> {
   main_host().run_function(() => io.list_names("book") catch e { panic("{e}") })
 }
@@ -69,6 +73,22 @@ test "a reflow isn't confirmed without the replacements that follow a comment" w
     expect run_command("book apply", input: "delete 40-58\n# Chapter 3\radd whales: 44\r")
       == CommandResult { exit_code: 2, stderr: message }
     expect run_command("book lookup whales") == printed("12\n41\n")
+  })
+}
+
+const cut_short = "the batch was cut short: it has `begin` but no `end`"
+
+test "half a reflow isn't confirmed" with scenarios {
+  with_index(() => {
+    _ = run_command("book add whales 12 41 90")
+    for half in ["begin\ndelete 40-58\nadd whales: 41", "begin\ndelete 40-58\n", "begin"] {
+      expect run_command("book apply", input: half) == refused(cut_short)
+      expect run_command("book lookup whales") == printed("12\n41\n90\n")
+    }
+
+    whole = "begin\ndelete 40-58\nadd whales: 412\nend"
+    expect run_command("book apply", input: whole) == printed("generation 2\n")
+    expect run_command("book lookup whales") == printed("12\n90\n412\n")
   })
 }
 
