@@ -1,6 +1,7 @@
 // These tests run the real command on a simulated machine.
 import codec
 import tasks
+import ./model { Edit, Model, Topic }
 import server/scenarios {
   CommandResult, check_all_or_nothing, check_concurrent, power_loss, main_host, read_file_bytes,
   remove_file, run_command, write_file,
@@ -89,6 +90,101 @@ test "half a reflow isn't confirmed" with scenarios {
     whole = "begin\ndelete 40-58\nadd whales: 412\nend"
     expect run_command("book apply", input: whole) == printed("generation 2\n")
     expect run_command("book lookup whales") == printed("12\n90\n412\n")
+  })
+}
+
+type FewEdits = List<Edit> where 1 <= it.size <= 4
+
+// What stands before each line of a batch, and what ends the line.
+table Layout | before: Str       | ending: Str {
+  plain      | ""                | "\n"
+  spaced     | "\r\n \t"         | " \r\n"
+  commented  | "# end of Ægir\n" | "\n"
+}
+
+fn line_of(step: Edit) -> Text {
+  match step {
+    :add(topic, page) => "add {topic.heading}: {page}"
+    :delete(a, b) => "delete {min(a, b)}-{max(a, b)}"
+  }
+}
+
+fn expect_lookups(expected: Model) {
+  for topic in Topic.all {
+    listed = expected.lookup(topic).map(page => "{page}\n").join("")
+    expect run_command("book lookup '{topic.heading}'") == printed(listed)
+  }
+}
+
+test "a batch with `begin` is saved whole or not at all, at whatever byte it's cut off" (
+  edits: FewEdits,
+  layout: Layout,
+) with scenarios {
+  lines = edits.map(step => "{layout.before}{line_of(step)}{layout.ending}").join("")
+  whole = "{layout.before}begin{layout.ending}{lines}{layout.before}end"
+  input = "{whole}{layout.ending}{layout.before}"
+
+  with_index(() => {
+    var expected = Model.new()
+    expected.apply([Edit.add(:whales, 1), Edit.add(:whales, 6), Edit.add(:whales, 12)])
+    _ = run_command("book add whales 1 6 12")
+
+    for size in 0..=input.size {
+      arrived = input.bytes[..size]
+      outcome = run_command("book apply", input: arrived)
+
+      // Half a character is a mistake in its line, even in a comment after `end`.
+      if size >= whole.size and arrived.utf8() is not none {
+        expected.apply(edits)
+        expect outcome == printed("generation {expected.generation}\n")
+      } else {
+        expect outcome.exit_code == 2 and outcome.stdout == ""
+      }
+
+      if size >= whole.size - 1 { expect_lookups(expected) }
+    }
+  })
+}
+
+table LineKind | text: Str {
+  begin        | "begin"
+  end          | "end"
+  change       | "add whales: 7"
+  comment      | "# begin"
+}
+
+// The ticket's rules for where a line may stand, given the lines above it.
+fn is_misplaced(kind: LineKind, above: [LineKind]) -> Bool {
+  match kind {
+    :begin => above.has(:change) or above.has(:begin)
+    :end => not above.has(:begin) or above.has(:end)
+    :change => above.has(:end)
+    :comment => false
+  }
+}
+
+test "every order of `begin`, `end`, changes and comments gets the right answer" with scenarios {
+  first = each(LineKind.all)
+  with_index(() => {
+    var generation = 0
+    for choice in 0..64 {
+      kinds = [first] + [1, 4, 16].map(place => LineKind.all[choice / place % 4])
+      outcome = run_command("book apply", input: kinds.map(kind => "{kind.text}\n").join(""))
+      if [0, 1, 2, 3].find_where(at => is_misplaced(kinds[at], kinds[..at])) is some(at) {
+        expect outcome.exit_code == 2 and outcome.stdout == ""
+        expect outcome.stderr.starts_with("locators: line {at + 1}: ")
+      } else if kinds.has(:begin) and not kinds.has(:end) {
+        expect outcome == refused(cut_short)
+      } else if not kinds.has(:change) {
+        expect outcome == refused("the batch has no changes")
+      } else {
+        generation += 1
+        expect outcome == printed("generation {generation}\n")
+      }
+    }
+
+    expect run_command("book lookup whales") == printed(if generation > 0 { "7\n" } else { "" })
+    expect run_command("book delete 1") == printed("generation {generation + 1}\n")
   })
 }
 
