@@ -7,10 +7,6 @@
   locator is one whole number from 1 up.
 - **Are "Whales" and "whales" one heading?** No. Indexers do tell "Turkey" from "turkey", so
   headings are compared byte for byte. That also keeps apart the two Unicode spellings of "é".
-- **Should a batch have to say where it ends?** Today it ends where its input does. So if the program
-  that pipes it in dies, the part that arrived is confirmed: a reflow can lose its replacements, and
-  `412` can be saved as `41`. A required last line, such as `end`, would stop that, but would refuse
-  every batch that's written as they are now.
 - **Should a heading with a colon need quotes in a batch?** Today the last colon ends the heading. So
   `add whales: 41 # was: 40` is confirmed, as page 40 of the heading `whales: 41 # was`, and
   `add Genesis 1:3` as page 3 of `Genesis 1`. No command lists the headings, so such a slip is hard
@@ -33,6 +29,9 @@
 5. Each batch gets a higher generation than every batch before it, even if two runs overlap.
 6. Only the segments that the manifest names count. A stray file never changes an answer, and a
    damaged file is reported and never believed.
+7. A batch that opens with `begin` is saved whole or not at all, at whatever byte its input is cut
+   off.
+8. A refused batch changes no lookup and uses no generation.
 
 ## Other rules
 - A heading can't be blank, or have control characters or marks that change the direction of text.
@@ -43,7 +42,14 @@
 - A batch's lines end with LF or CR LF. Any other line break inside a line, such as a lone CR, is a
   mistake, even in a comment.
 - A range is written in full. `140-58` is refused, and isn't read as 140 to 158.
-- A batch with a mistake in any line, or with no changes, is refused whole and uses no generation.
+- A batch with a mistake in any line, or with no changes, is refused whole. `begin` and `end` aren't
+  changes.
+- Blank lines and comments may stand anywhere, also before `begin` and after `end`. Spaces around the
+  two words are ignored as on any line, and `end` needs no line ending.
+- These are mistakes in their line: `begin` after a change or a second time, `end` with no open
+  `begin`, and a change after `end`.
+- If a batch is cut short and a line has a mistake of its own, as the cut one may, the message gives
+  that mistake and doesn't say "cut short".
 - Looking up an unknown heading prints nothing, and succeeds.
 - Only `init` makes an index, so a mistyped folder is an error and not an empty index.
 - There's one manifest, and no older one to fall back on, since that could lose a confirmed batch.

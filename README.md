@@ -7,7 +7,7 @@ drives it. `stet build -o tmp/locators` builds it. With that on your PATH:
 $ locators book init
 $ locators book add "whales, baleen" 90 12 41 43
 generation 1
-$ printf 'delete 40-58\nadd whales, baleen: 41 44\n' | locators book apply
+$ printf 'begin\ndelete 40-58\nadd whales, baleen: 41 44\nend\n' | locators book apply
 generation 2
 $ locators book merge
 $ locators book lookup "whales, baleen"
@@ -22,15 +22,18 @@ $ locators book lookup "whales, baleen"
 | `init` | Makes an empty index, or keeps the one that's there |
 | `add HEADING PAGE...` | Adds locators, as one batch |
 | `delete FIRST-LAST` | Deletes every heading's locators on those pages, or on one `PAGE`, as one batch |
-| `apply` | Reads one batch from standard input, as lines of `add HEADING: PAGE...` and `delete FIRST-LAST`. It skips blank lines and those that begin with `#` |
+| `apply` | Reads one batch from standard input, as lines of `add HEADING: PAGE...` and `delete FIRST-LAST`, which may stand between `begin` and `end`. It skips blank lines and those that begin with `#` |
 | `lookup HEADING` | Prints the heading's pages in order, one on each line |
 | `merge` | Merges all the segments into one. Smaller merges happen by themselves |
 | `verify` | Reads the whole index for damage, and lists its segments |
 
-A deletion removes only what earlier batches added, so the order of a batch's lines doesn't matter.
+A deletion removes only what earlier batches added, so the order of a batch's changes doesn't matter.
 The line `generation N` confirms that a batch is on disk. A batch that wasn't confirmed is there
-whole or not at all, and it's safe to enter it again before any other. `apply` can't tell when its
-input was cut short, so if another program makes the batch, save it to a file and check that first.
+whole or not at all, and it's safe to enter it again before any other.
+
+A batch that opens with a line `begin` has to close with a line `end`, and is refused as cut short
+if its input stops before that. **A batch without `begin` ends where its input does,** so if the
+program that feeds it dies, the part that arrived is confirmed.
 
 The exit code is 1 if the index can't be read or written, 2 for a mistake in the command or the
 batch, 3 if a batch was saved but its confirmation couldn't be printed, and 101 if other output was

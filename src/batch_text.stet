@@ -1,8 +1,12 @@
 // Reads a batch that's written with one change on each line:
 //
 //     # Chapter 3 was reflowed.
+//     begin
 //     delete 40-58
 //     add whales, baleen: 41 44
+//     end
+//
+// `begin` and `end` may both be left out, but then nothing shows that the whole batch arrived.
 import unicode
 import ./batch { Change, Heading }
 import ./pages { Page, PageRange }
@@ -14,7 +18,18 @@ pub table Problem | message: LogLine {
   bad_heading     | "a heading can't be blank or have control characters"
   bad_pages       | "expected a colon and then page numbers from 1 up, with spaces between them"
   bad_range       | "expected a page or a rising range of pages, such as 40-58"
+  late_begin      | "`begin` can only come once, before the first change"
+  stray_end       | "`end` has no `begin` to close"
+  after_end       | "a change can't come after `end`"
 }
+
+// What can be wrong with a batch that has no mistake in any line.
+pub table Incomplete | message: LogLine {
+  cut_short          | "the batch was cut short: it has `begin` but no `end`"
+  no_changes         | "the batch has no changes"
+}
+
+pub type Statement = begin | change(Change) | end
 
 fn parse_page(text: Str) -> Page? { Page.of(try text.parse_digits(10)) }
 
@@ -37,7 +52,7 @@ fn parse_addition(text: Str) -> Change {
 fn is_line_break(char: Char) -> Bool { char is '\n'..='\r' | '\u{85}' | '\u{2028}' | '\u{2029}' }
 
 // Returns none for a blank line or a comment.
-pub fn parse_line(line: [u8]) -> Change? {
+pub fn parse_line(line: [u8]) -> Statement? {
   text = (line.utf8() else fail Problem.not_utf8).trim()
 
   // An editor would show what follows a break as a line of its own, so a comment mustn't hide it.
@@ -45,8 +60,43 @@ pub fn parse_line(line: [u8]) -> Change? {
   if text.is_empty() or text.starts_with("#") { return none }
 
   match text.cut(' ') {
-    ("add", some(rest)) => parse_addition(rest)
-    ("delete", some(rest)) => Change.delete(parse_range(rest.trim()) else fail Problem.bad_range)
+    ("begin", none) => Statement.begin
+    ("end", none) => Statement.end
+    ("add", some(rest)) => Statement.change(parse_addition(rest))
+    ("delete", some(rest)) => {
+      Statement.change(:delete(parse_range(rest.trim()) else fail Problem.bad_range))
+    }
     else => fail Problem.unknown_change
   }
+}
+
+type Stage = no_begin | begun | ended
+
+// The part of a batch that has been read. Only `finish` gives out its changes.
+pub type Draft { stage: Stage = :no_begin, changes: List<Change> = [] }
+
+pub fn Draft.new() -> Draft { Draft {} }
+
+pub fn Draft.add(edit self, take statement: Statement) {
+  match take statement {
+    :begin => {
+      if @stage is not :no_begin or not @changes.is_empty() { fail Problem.late_begin }
+      @stage = :begun
+    }
+    :change(change) => {
+      if @stage is :ended { fail Problem.after_end }
+      @changes.push(change)
+    }
+    :end => {
+      if @stage is not :begun { fail Problem.stray_end }
+      @stage = :ended
+    }
+  }
+}
+
+// Call this when the input has ended, and not at `end`, since a mistake may follow that.
+pub fn Draft.finish(take self) -> List<Change> {
+  if @stage is :begun { fail Incomplete.cut_short }
+  if @changes.is_empty() { fail Incomplete.no_changes }
+  @changes
 }

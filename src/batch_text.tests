@@ -1,10 +1,14 @@
-fn deletion(first: Page, last: Page) -> Change { :delete(PageRange { first, last }) }
+fn addition(heading: Heading, added: [Page]) -> Statement { :change(:add(heading, added)) }
+fn deletion(first: Page, last: Page) -> Statement { :change(:delete(PageRange { first, last })) }
 
 test "each kind of line" {
-  expect parse_line("add whales, baleen: 44 41") == Change.add("whales, baleen", [44, 41])
-  expect parse_line("  add  2001: A Space Odyssey :9 ") == Change.add("2001: A Space Odyssey", [9])
+  expect parse_line("add whales, baleen: 44 41") == addition("whales, baleen", [44, 41])
+  expect parse_line("  add  2001: A Space Odyssey :9 ") == addition("2001: A Space Odyssey", [9])
   expect parse_line("delete 40-58") == deletion(40, 58)
   expect parse_line("delete 40") == deletion(40, 40)
+  expect parse_line(each("begin", " \tbegin ")) == Statement.begin
+  expect parse_line(each("end", "  end\r")) == Statement.end
+  expect parse_line("add end: 4") == addition("end", [4])
   expect parse_line("# delete 40") is none
   expect parse_line(" \t") is none
 }
@@ -12,6 +16,7 @@ test "each kind of line" {
 test "each kind of mistake" {
   expect parse_line([0xff]) fails :not_utf8
   expect parse_line(each("remove 4", "add", "delete")) fails :unknown_change
+  expect parse_line(each("begin 4", "Begin", "end # done", "ending", "en")) fails :unknown_change
   expect parse_line(each("add : 4", "add a\tb: 4")) fails :bad_heading
   expect parse_line(each("add a\u{202e}b: 4", "add a\u{200f}b: 4")) fails :bad_heading
 }
@@ -28,7 +33,7 @@ test "a range is never guessed at" {
 }
 
 test "any heading can be entered in a batch" (heading: Heading, page: Page) {
-  expect parse_line("add {heading}: {page}") == Change.add(heading, [page])
+  expect parse_line("add {heading}: {page}") == addition(heading, [page])
 }
 
 // Unicode's mandatory line breaks. An editor may show any of them as the end of a line.
@@ -46,14 +51,14 @@ table Ending          | text: Str  | is_usual: Bool {
 type Line = blank | comment | add(Page) | delete(Page)
 
 test "however its lines end, a batch is read in full or refused" (lines: List<(Line, Ending)>) {
-  var text = "", expected = List<Change>()
+  var text = "", expected = List<Statement>()
   for (line, ending) in lines {
     match line {
       :blank => {}
       :comment => text.add("# Chapter 3")
       :add(page) => {
         text.add("add whales: {page}")
-        expected.push(Change.add("whales", [page]))
+        expected.push(addition("whales", [page]))
       }
       :delete(page) => {
         text.add("delete {page}")
@@ -79,7 +84,7 @@ const spaces = "\t \u{a0}\u{1680}\u{2000}\u{2001}\u{2002}\u{2003}\u{2004}\u{2005
 test "no kind of space around a heading makes it another heading" (heading: Heading) {
   space = each(spaces.char_list())
   for padded in ["{space}{heading}", "{heading}{space}", " {space} {heading} {space} "] {
-    expect parse_line("add {padded}: 4") == Change.add(heading, [4])
+    expect parse_line("add {padded}: 4") == addition(heading, [4])
     expect Heading.of(padded) is none
   }
 }

@@ -64,10 +64,12 @@ type Command =
   | init  // make an empty index
   | add(heading: Heading, pages: SomePages)  // add locators, as one batch
   | delete(range: Text)  // delete every locator on some pages, such as 40-58, as one batch
-  | apply  // read lines of `add HEADING: PAGE...` and `delete FIRST-LAST`, as one batch
+  // read lines of `add HEADING: PAGE...` and `delete FIRST-LAST`, as one batch. Put them between
+  // `begin` and `end` to have it refused if it's cut short
+  | apply
   | lookup(heading: Text)  // print a heading's pages in order
-  | merge  // merge all the segments into one, to save space
-  | verify  // read the whole index for damage, and list its segments
+  | merge                  // merge all the segments into one, to save space
+  | verify                 // read the whole index for damage, and list its segments
 
 type SomePages = List<Page> where it.size > 0
 
@@ -102,15 +104,15 @@ fn delete(folder: Path, range: Str) -> u8 {
 
 // Reads the whole batch before it saves any of it, or keeps other runs waiting.
 fn apply_input(folder: Path) -> u8 {
-  var changes = List<Change>(), line_number = 0
+  var draft = batch_text.Draft.new(), line_number = 0
   io.each_stdin_line(line => {
     line_number += 1
-    if batch_text.parse_line(line) is some(change) { changes.push(change) }
+    if batch_text.parse_line(line) is some(statement) { draft.add(statement) }
   }) catch batch_text.Problem(problem) {
     return io.report(2, "locators: line {line_number}: {problem.message}")
   }
 
-  if changes.is_empty() { return io.report(2, "locators: the batch has no changes") }
+  changes = draft.finish() catch e { return io.report(2, "locators: {e.message}") }
   apply(folder, changes)
 }
 

@@ -93,6 +93,20 @@ test "half a reflow isn't confirmed" with scenarios {
   })
 }
 
+test "a misplaced `begin`, `end` or change is reported with its line" with scenarios {
+  with_index(() => {
+    expect run_command("book apply", input: "delete 12\nbegin\nend\n")
+      == refused("line 2: `begin` can only come once, before the first change")
+    expect run_command("book apply", input: "delete 12\n\nend\n")
+      == refused("line 3: `end` has no `begin` to close")
+    expect run_command("book apply", input: "begin\ndelete 12\nend\nadd whales: 13\n")
+      == refused("line 4: a change can't come after `end`")
+    expect run_command("book apply", input: "begin\ndelete 12\nadd whal") == refused(
+      "line 3: expected a colon and then page numbers from 1 up, with spaces between them"
+    )
+  })
+}
+
 type FewEdits = List<Edit> where 1 <= it.size <= 4
 
 // What stands before each line of a batch, and what ends the line.
