@@ -202,6 +202,25 @@ test "every order of `begin`, `end`, changes and comments gets the right answer"
   })
 }
 
+test "locators aren't filed under a heading that took in a comment or half a verse" with scenarios {
+  with_index(() => {
+    _ = run_command("book add whales 90")
+    expect run_command("book apply", input: "delete 90\nadd whales: 41 # was: 40\n") == refused(
+      "line 2: put a comment on a line of its own, or if the `#` is part of the heading, use the "
+        + "`add` command"
+    )
+    expect run_command("book apply", input: "add Genesis 1:3\n") == refused(
+      "line 1: the last colon is between two digits, so put a space after it, or if it's part of "
+        + "the heading, end the line with `: PAGE...`"
+    )
+
+    expect run_command("book lookup whales") == printed("90\n")
+    expect run_command("book lookup 'whales: 41 # was'") == printed("")
+    expect run_command("book lookup 'Genesis 1'") == printed("")
+    expect run_command("book apply", input: "add Genesis 1:3: 7\n") == printed("generation 2\n")
+  })
+}
+
 test "init keeps an index that's already there" with scenarios {
   with_index(() => {
     _ = run_command("book add whales 7")
