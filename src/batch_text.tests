@@ -95,3 +95,65 @@ test "a heading can't be blank, with spaces of any width" {
   expect Heading.of(blank) is none
   expect parse_line("add {blank}: 4") fails :bad_heading
 }
+
+test "a comment after the pages never becomes part of a heading" (
+  heading: Heading,
+  first: Page,
+  others: List<Page>,
+  remark: Text,
+  page: Page,
+) {
+  gap = each([""] + spaces.char_list().map(space => "{space}"))
+  listed = others.map(other => " {other}").join("")
+  expect parse_line("add {heading}:{gap}{first}{listed}{gap}#{remark}: {page}") fails _
+}
+
+test "a verse or a time with no pages after it is never split into a heading and a page" (
+  heading: Heading,
+  chapter: u16,
+  verse: Page,
+) {
+  expect parse_line("add {heading} {chapter}:{verse}") fails _
+}
+
+// The ticket's first kind of slip, in its own words.
+fn holds_a_comment(heading: Str) -> Bool {
+  chars = heading.char_list()
+  for colon in 0..chars.size {
+    for hash in colon + 1..chars.size {
+      between = chars[colon + 1..hash]
+      if chars[colon] == ':'
+          and chars[hash] == '#'
+          and between.all(char => char is '0'..='9' or spaces.contains("{char}"))
+          and between.any(char => char is '0'..='9') {
+        return true
+      }
+    }
+  }
+
+  false
+}
+
+// Every text of up to five of these, where U+0663 is a digit, but not one of 0 to 9.
+fn short_texts() -> List<Text> {
+  var texts: List<Text> = [""]
+  for _ in 0..5 {
+    texts =
+      [""] + texts.flat_map(text => ":#7 \u{a0}a\u{663}".char_list().map(char => "{text}{char}"))
+  }
+
+  texts
+}
+
+test "just the two kinds of slip are refused, and any other heading means what it says" {
+  gap = each("", " ")
+  for name in short_texts() {
+    heading = Heading.of(unicode.trim(name)) else continue
+    line = "add {name}:{gap}9"
+    if holds_a_comment(heading) or (name.ends_with("7") and gap == "") {
+      expect parse_line(line) fails _
+    } else {
+      expect parse_line(line) == addition(heading, [9])
+    }
+  }
+}
