@@ -7,10 +7,6 @@
   locator is one whole number from 1 up.
 - **Are "Whales" and "whales" one heading?** No. Indexers do tell "Turkey" from "turkey", so
   headings are compared byte for byte. That also keeps apart the two Unicode spellings of "é".
-- **Should a heading with a colon need quotes in a batch?** Today the last colon ends the heading. So
-  `add whales: 41 # was: 40` is confirmed, as page 40 of the heading `whales: 41 # was`, and
-  `add Genesis 1:3` as page 3 of `Genesis 1`. No command lists the headings, so such a slip is hard
-  to find.
 - **Should there be a way to rescue an index with a damaged block?** Today only a backup mends it.
   Batches are still confirmed, but every merge that includes that segment fails, so their files pile
   up. A rescue would have to give up that block's locators.
@@ -38,7 +34,8 @@
   Spaces around it, including no-break and wide ones, are dropped in a batch's line, and refused on
   the command line. But a lookup still finds a heading that an earlier version saved with them.
 - On the command line, a heading that begins with a hyphen needs `--` before it.
-- In a batch's line, the last colon ends the heading, so a heading may have colons of its own.
+- In the two slips that an `add` line is refused for, digits are 0 to 9, and spaces include no-break
+  and wide ones. The command line's `add` and `lookup` don't look for those slips.
 - A batch's lines end with LF or CR LF. Any other line break inside a line, such as a lone CR, is a
   mistake, even in a comment.
 - A range is written in full. `140-58` is refused, and isn't read as 140 to 158.

@@ -35,6 +35,17 @@ A batch that opens with a line `begin` has to close with a line `end`, and is re
 if its input stops before that. **A batch without `begin` ends where its input does,** so if the
 program that feeds it dies, the part that arrived is confirmed.
 
+In an `add` line, the last colon ends the heading, and there's no quoting. Two likely slips are
+refused:
+- A comment after the pages, as in `add whales: 41 # was: 40`. That's any heading with a colon, then
+  only digits and spaces with at least one digit, and then `#`. Put a comment on a line of its own.
+  If the heading really is like that, enter it by the command line's `add`.
+- A last colon directly between two digits, as in `add Genesis 1:3`. Write `add Genesis 1:3: 7`, or
+  put a space after the colon, as in `add Apollo 13: 41`.
+
+No other slip is guessed at. With its pages forgotten, `add Space: 1999` is confirmed as page 1999 of
+`Space`, and `add whales: 41 (was): 40` is page 40 of `whales: 41 (was)`.
+
 The exit code is 1 if the index can't be read or written, 2 for a mistake in the command or the
 batch, 3 if a batch was saved but its confirmation couldn't be printed, and 101 if other output was
 lost.

@@ -17,6 +17,8 @@ pub table Problem | message: LogLine {
   unknown_change  | "expected `add HEADING: PAGE...` or `delete FIRST-LAST`"
   bad_heading     | "a heading can't be blank or have control characters"
   bad_pages       | "expected a colon and then page numbers from 1 up, with spaces between them"
+  inline_comment  | "put a comment on a line of its own, or if the `#` is part of the heading, use the `add` command"
+  colon_in_number | "the last colon is between two digits, so put a space after it, or if it's part of the heading, end the line with `: PAGE...`"
   bad_range       | "expected a page or a rising range of pages, such as 40-58"
   late_begin      | "`begin` can only come once, before the first change"
   stray_end       | "`end` has no `begin` to close"
@@ -40,9 +42,28 @@ pub fn parse_range(text: Str) -> PageRange? {
   if first <= last { PageRange { first, last } } else { none }
 }
 
+fn looks_like_pages(text: Str) -> Bool {
+  text.chars.all(char => char.is_digit() or char.is_space())
+    and text.chars.any(char => char.is_digit())
+}
+
+// In `whales: 41 # was: 40`, the last colon is part of a comment.
+fn has_comment_after_pages(name: Str) -> Bool {
+  (_, some(rest)) = name.cut(':') else return false
+  rest.split(':').any(part => part.cut('#') is (before, some(_)) and looks_like_pages(before))
+}
+
+// In `Genesis 1:3`, the last colon may be the heading's own, with the pages forgotten.
+fn is_between_digits(before: [u8], after: [u8]) -> Bool {
+  before.last() is some('0'..='9') and after.first() is some('0'..='9')
+}
+
 // The last colon ends the heading, so a heading may have colons and digits of its own.
 fn parse_addition(text: Str) -> Change {
   (name, some(numbers)) = text.cut_last(':') else fail Problem.bad_pages
+  if has_comment_after_pages(name) { fail Problem.inline_comment }
+  if is_between_digits(name, numbers) { fail Problem.colon_in_number }
+
   heading = Heading.of(unicode.trim(name)) else fail Problem.bad_heading
   added = numbers.words().map(word => parse_page(word) else fail Problem.bad_pages)
   if added.is_empty() { fail Problem.bad_pages }

@@ -32,8 +32,33 @@ test "a range is never guessed at" {
   expect parse_line("delete {wrong}") fails :bad_range
 }
 
-test "any heading can be entered in a batch" (heading: Heading, page: Page) {
-  expect parse_line("add {heading}: {page}") == addition(heading, [page])
+test "a heading may have colons, digits and `#`, unless it looks like one of two slips" {
+  expect parse_line("add krill:45") == addition("krill", [45])
+  for heading in ["Apollo 13", "Genesis 1:3", "Space: 1999", "Beethoven: Symphony #5", "No: #5"] {
+    expect parse_line("add {heading}: 7") == addition(heading, [7])
+  }
+
+  expect parse_line(
+    each("add Apollo 13:41", "add Genesis 1:3 7", "add Genesis 1:3-5")
+  ) fails :colon_in_number
+  remark = each("# was: 40", "# was: forty", "# see Genesis 1:3", "# was: 40: 39")
+  expect parse_line("add whales: 41{each(" ", "\t")}{remark}") fails :inline_comment
+  expect parse_line("add whales: 41 # was 40") fails :bad_pages
+}
+
+fn expect_entered(line: Str, heading: Heading, page: Page) {
+  if holds_a_comment(heading) {
+    expect parse_line(line) fails :inline_comment
+  } else {
+    expect parse_line(line) == addition(heading, [page])
+  }
+}
+
+test "any heading can be entered in a batch, unless it looks like a comment" (
+  heading: Heading,
+  page: Page,
+) {
+  expect_entered("add {heading}: {page}", heading, page)
 }
 
 // Unicode's mandatory line breaks. An editor may show any of them as the end of a line.
@@ -84,7 +109,7 @@ const spaces = "\t \u{a0}\u{1680}\u{2000}\u{2001}\u{2002}\u{2003}\u{2004}\u{2005
 test "no kind of space around a heading makes it another heading" (heading: Heading) {
   space = each(spaces.char_list())
   for padded in ["{space}{heading}", "{heading}{space}", " {space} {heading} {space} "] {
-    expect parse_line("add {padded}: 4") == addition(heading, [4])
+    expect_entered("add {padded}: 4", heading, 4)
     expect Heading.of(padded) is none
   }
 }

@@ -221,6 +221,35 @@ test "locators aren't filed under a heading that took in a comment or half a ver
   })
 }
 
+test "the command line takes a heading that a batch's line can't have" with scenarios {
+  with_index(() => {
+    expect run_command("book add 'Opus: 59 #1' 40") == printed("generation 1\n")
+    expect run_command("book lookup 'Opus: 59 #1'") == printed("40\n")
+  })
+}
+
+test "a batch with `begin` and one without add up, and those refused between them leave no trace"
+    with scenarios {
+  with_index(() => {
+    first = "# Chapter 3\nbegin\nadd whales: 12 41 90\nadd krill:45\n\nadd Genesis 1:3: 7\n"
+      + "add Space: 1999: 9\nadd Beethoven: Symphony #5: 8\n  end\r\n# Checked.\n"
+    expect run_command("book apply", input: first) == printed("generation 1\n")
+
+    for (input, words) in [
+      ("begin\ndelete 40-58\nadd whales: 4", "cut short"),
+      ("begin\ndelete 12\nend\nadd whales: 13\n", "line 4"),
+      ("delete 90\nadd whales: 42 # was: 40\n", "line 2"),
+      ("add Genesis 1:3\n", "line 1"),
+    ] {
+      outcome = run_command("book apply", input: input)
+      expect outcome.exit_code == 2 and outcome.stdout == "" and outcome.stderr.contains(words)
+    }
+
+    expect run_command("book apply", input: "add whales: 44") == printed("generation 2\n")
+    expect run_command("book lookup whales") == printed("12\n41\n44\n90\n")
+  })
+}
+
 test "init keeps an index that's already there" with scenarios {
   with_index(() => {
     _ = run_command("book add whales 7")
