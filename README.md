@@ -71,6 +71,11 @@ For segments in memory:
 - A merge is due at the oldest run of the newest eight or more segments whose first is no larger than
   the rest together, and never otherwise.
 
+For a batch on standard input, once each line has been read as `begin`, `end` or a change:
+- Changes are saved only if the input was read to its end, and no line was found to have a mistake.
+- They're exactly the changes of the lines that were collected, which had either no `begin` and no
+  `end`, or one of each around all the changes. With `begin` and no `end`, the batch is refused.
+
 For the files:
 - **Format.** A segment's file reads back as it was written, whole or for one heading, unless a read
   fails. A manifest decodes to what was encoded.
@@ -101,7 +106,7 @@ library call that clears away the temporary files of killed saves.
   library's saves and locks, and the operating system. So no proof covers a crash, or joins a batch
   to a later lookup.
 - They say what a command does if it gets that far, and not that it will succeed.
-- They begin at the folder, heading and changes that the store is given.
+- Those for the files begin at the folder, heading and changes that the store is given.
 
 ## What's only tested
 - That confirmed batches survive and others are all or nothing. The tests simulate kills, power cuts
@@ -112,7 +117,9 @@ library call that clears away the temporary files of killed saves.
   commands succeed, and that an index from the first version is still read.
 - That the lock makes overlapping runs take turns, that stray files don't get in a batch's way, and
   that a merge runs when it's due, takes every segment when asked to, and clears the leftovers.
-- How commands and batches are read, the messages and exit codes, and what `verify` prints.
+- How a command or a batch's line is read, including the two slips in an `add` line, and that every
+  line is collected. So it's a test that cuts batches off at every byte.
+- The messages and exit codes, and what `verify` prints.
 
 Damage is checked at run time: whatever is read from the index has to match its CRC-32C. That this
 notices a flipped bit, a torn file or another segment's file is only tested. So is the refusal of

@@ -94,11 +94,36 @@ pub fn parse_line(line: [u8]) -> Statement? {
 type Stage = no_begin | begun | ended
 
 // The part of a batch that has been read. Only `finish` gives out its changes.
-pub type Draft { stage: Stage = :no_begin, changes: List<Change> = [] }
+pub type Draft {
+  stage: Stage = :no_begin,
+  changes: List<Change> = [],
+  pub readonly statements: ProofOnly<List<Statement>> = proof_only([]),
+}
+  claim match @stage {
+    :no_begin => @statements == listed(@changes)
+    :begun => @statements == [Statement.begin] + listed(@changes)
+    :ended => @statements == [Statement.begin] + listed(@changes) + [Statement.end]
+  }
 
-pub fn Draft.new() -> Draft { Draft {} }
+spec fn listed(changes: [Change]) -> [Statement] { changes.map(change => Statement.change(change)) }
+
+// The statements are all of these changes and no others, either alone or between `begin` and `end`.
+pub spec fn is_whole_batch(statements: [Statement], changes: [Change]) -> Bool {
+  changes.size > 0
+    and (statements == listed(changes)
+      or statements == [Statement.begin] + listed(changes) + [Statement.end])
+}
+
+pub fn Draft.new() -> Draft {
+  claim result.statements.size == 0
+
+  Draft {}
+}
 
 pub fn Draft.add(edit self, take statement: Statement) {
+  claim if succeeds { @statements == old @statements + [old statement] }
+
+  spec next = @statements + [statement]
   match take statement {
     :begin => {
       if @stage is not :no_begin or not @changes.is_empty() { fail Problem.late_begin }
@@ -113,10 +138,19 @@ pub fn Draft.add(edit self, take statement: Statement) {
       @stage = :ended
     }
   }
+
+  @statements = proof_only(next)
 }
 
 // Call this when the input has ended, and not at `end`, since a mistake may follow that.
 pub fn Draft.finish(take self) -> List<Change> {
+  claim if succeeds { is_whole_batch(old @statements, result) }
+
+  // Input that stops anywhere between `begin` and `end` gives no changes to save.
+  claim if (old @statements).has(:begin) and not (old @statements).has(:end) {
+    fails Incomplete.cut_short
+  }
+
   if @stage is :begun { fail Incomplete.cut_short }
   if @changes.is_empty() { fail Incomplete.no_changes }
   @changes

@@ -104,6 +104,15 @@ fn delete(folder: Path, range: Str) -> u8 {
 
 // Reads the whole batch before it saves any of it, or keeps other runs waiting.
 fn apply_input(folder: Path) -> u8 {
+  // Only a finished draft is saved, and only if every line was read without a mistake.
+  claim before store.apply(_, saved) {
+    io.each_stdin_line returned _
+      and batch_text.parse_line never failed
+      and batch_text.Draft.add never failed
+      and last batch_text.Draft.finish returned finished
+      and finished == saved
+  }
+
   var draft = batch_text.Draft.new(), line_number = 0
   io.each_stdin_line(line => {
     line_number += 1
