@@ -1,19 +1,5 @@
 # Notes
 
-## Open questions about the spec
-- **Does a reflow delete one heading's locators, or every heading's?** Every heading's, since the
-  pages themselves have moved. There's no way to delete one locator alone.
-- **Are front-matter pages (xii) or spans (41–43) locators?** The spec says page numbers, so a
-  locator is one whole number from 1 up.
-- **Are "Whales" and "whales" one heading?** No. Indexers do tell "Turkey" from "turkey", so
-  headings are compared byte for byte. That also keeps apart the two Unicode spellings of "é".
-- **Should there be a way to rescue an index with a damaged block?** Today only a backup mends it.
-  Batches are still confirmed, but every merge that includes that segment fails, so their files pile
-  up. A rescue would have to give up that block's locators.
-- **Should a waiting batch go ahead of new readers?** Today it doesn't, so it waits for as long as
-  lookups or runs of `verify` keep overlapping. That takes a very large index and several busy
-  readers. Letting it go first would need a second lock.
-
 ## Rules that must always hold
 1. A lookup gives me the pages that I entered for that heading and haven't deleted since, in rising
    order and once each.
@@ -30,6 +16,9 @@
 8. A refused batch changes no lookup and uses no generation.
 
 ## Other rules
+- A reflow deletes every heading's locators on its pages. There's no way to delete one locator alone.
+- A locator is one whole number from 1 up, so it can't be a front-matter page (xii) or a span (41–43).
+- Headings are compared byte for byte.
 - A heading can't be blank, or have control characters or marks that change the direction of text.
   Spaces around it, including no-break and wide ones, are dropped in a batch's line, and refused on
   the command line. But a lookup still finds a heading that an earlier version saved with them.
@@ -53,6 +42,8 @@
   If it's damaged, or missing while segments are there, every command refuses to go on.
 - Nothing is added or merged while a segment in force is missing, cut short or has a damaged
   directory. Damage inside a block is reported by the first command that reads that block.
+- A damaged block gets no rescue, since that would give up confirmed locators. Only a backup mends it.
+  Until then batches are still confirmed, but every merge that includes that segment fails.
 - A merge removes stray files that are named like segments, and the temporary files of saves that
   were killed. It leaves any other file in the folder alone.
 - After a batch, the newest eight or more segments are merged if the oldest of them is no larger than
@@ -62,4 +53,5 @@
 - A new segment gets the usual permissions of a new file. To keep an index private, restrict its
   folder.
 - A command waits while another is changing the same index, and a change also waits for readers.
+  A waiting batch doesn't go ahead of new readers, so it waits for as long as they keep overlapping.
 - An index that an earlier version wrote stays readable.

@@ -46,9 +46,27 @@ refused:
 No other slip is guessed at. With its pages forgotten, `add Space: 1999` is confirmed as page 1999 of
 `Space`, and `add whales: 41 (was): 40` is page 40 of `whales: 41 (was)`.
 
+Headings are compared byte for byte. **`Whales` and `whales` are different headings,** and so are the
+two Unicode spellings of "é" (one character, or `e` and a combining accent), though they look alike.
+
 The exit code is 1 if the index can't be read or written, 2 for a mistake in the command or the
 batch, 3 if a batch was saved but its confirmation couldn't be printed, and 101 if other output was
 lost.
+
+## Backups
+Only a backup mends a damaged index. A copy that's made while a batch or a merge is running may not
+match its own manifest. So copy the whole folder to a new place while holding its lock, which makes
+changes wait, and then verify the copy:
+
+```sh
+mkdir backup && flock -s book cp -Rp book/. backup && locators backup verify
+```
+
+Without `flock`, copy it while no command is running. Keep the previous backup until the new one has
+passed `verify`, since a copy of a damaged index is damaged too.
+
+To restore, move the damaged folder aside while no command is running, and put a copy of the whole
+backup in its place. Then enter again, in order, the batches that came after the backup.
 
 ## How it works
 Each batch becomes a file `segment-NNNNNN`, which has blocks of posting lists sorted by heading, and
@@ -119,6 +137,7 @@ library call that clears away the temporary files of killed saves.
   that a merge runs when it's due, takes every segment when asked to, and clears the leftovers.
 - How a command or a batch's line is read, including the two slips in an `add` line, and that every
   line is collected. So it's a test that cuts batches off at every byte.
+- That a backup that's taken as above is whole, even while batches and merges run.
 - The messages and exit codes, and what `verify` prints.
 
 Damage is checked at run time: whatever is read from the index has to match its CRC-32C. That this
