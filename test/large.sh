@@ -10,6 +10,12 @@ expect_output() {
   [ "$actual" = "$expected" ] || { echo "$*: expected '$expected', but got '$actual'"; exit 1; }
 }
 
+expect_refusal() {
+  actual=0
+  "$PROGRAM" book apply 2> errors || actual=$?
+  [ "$actual" = 2 ] && grep -q "$1" errors || { echo "expected '$1': $(cat errors)"; exit 1; }
+}
+
 # Heading n is on pages n to n + 9.
 awk 'BEGIN {
   for (n = 200000; n >= 1; n--) {
@@ -21,8 +27,10 @@ awk 'BEGIN {
 
 # This deletes pages 1-2, 5-6 and so on, and puts one heading on all of the first million.
 awk 'BEGIN {
+  print "begin"
   for (page = 1; page < 200000; page += 4) printf "delete %d-%d\n", page, page + 1
   for (page = 1000000; page >= 1; page--) printf "add passim: %d\n", page
+  print "end"
 }' > reflow
 
 expect_answers() {
@@ -36,6 +44,12 @@ expect_answers() {
 
 expect_output '' init
 expect_output 'generation 1 ' apply < entries
+sed '$d' reflow | expect_refusal 'cut short'
+
+# The slip comes after a million colons, each of which could have begun one.
+awk 'BEGIN { printf "add a"; for (n = 1; n <= 1000000; n++) printf ": %d", n; print " # was: 1" }' |
+  expect_refusal 'line 1: put a comment'
+
 expect_output 'generation 2 ' apply < reflow
 expect_output 'generation 3 ' delete 200001-9223372036854775807
 expect_answers
