@@ -1,19 +1,24 @@
 # Notes
 
 ## Rules that must always hold
-1. A lookup gives me the pages that I entered for that heading and haven't deleted since, in rising
-   order and once each.
+1. A lookup gives me the pages that I entered for that heading and haven't deleted since, each where
+   my moves have taken it, in rising order and once each.
 2. Deleting a page range removes every locator on those pages from earlier batches, and nothing
-   else. What I enter with the deletion, or after it, survives.
+   else. What I enter or move there with the deletion, or after it, survives.
 3. Merging never changes what a lookup says, and never brings back a deleted locator.
 4. A batch that was confirmed is never lost, whenever the program is killed or the power fails. One
    that wasn't confirmed is there whole or not at all.
 5. Each batch gets a higher generation than every batch before it, even if two runs overlap.
 6. Only the segments that the manifest names count. A stray file never changes an answer, and a
    damaged file is reported and never believed.
-7. A batch that opens with `begin` is saved whole or not at all, at whatever byte its input is cut
-   off.
+7. A batch that opens with `begin` or `begin after N` is saved whole or not at all, at whatever byte
+   its input is cut off.
 8. A refused batch changes no lookup and uses no generation.
+9. A move loses no locator, leaves no copy behind and revives no deleted one, whatever merges or kills
+   follow.
+10. A batch that opens with `begin after N` is saved once at most, however often it's entered, even if
+    runs overlap.
+11. `list` shows exactly what lookups give at the generation that it prints.
 
 ## Other rules
 - A reflow deletes every heading's locators on its pages. There's no way to delete one locator alone.
@@ -32,8 +37,17 @@
   changes.
 - Blank lines and comments may stand anywhere, also before `begin` and after `end`. Spaces around the
   two words are ignored as on any line, and `end` needs no line ending.
-- These are mistakes in their line: `begin` after a change or a second time, `end` with no open
-  `begin`, and a change after `end`.
+- These are mistakes in their line: `begin` or `begin after N` after a change or after either of them,
+  `end` with no open `begin`, and a change after `end`.
+- The largest page is 9223372036854775807. A larger number is a mistake in its line, also as the N of
+  `begin after N`.
+- Two moves clash if their ranges share a page, even if the moves are the same, go nowhere or find no
+  locators. Their targets may overlap.
+- A move that finds no locators, or goes nowhere, is valid and uses a generation.
+- A mistake in a batch, or its being cut short, is reported before anything about the index. A missing
+  or torn file, or a damaged directory, is reported before a wrong generation.
+- The generation that a refusal with exit code 4 names is on disk, so a power cut can't undo it.
+- `list` and a move read every block of the index, so damage anywhere stops them, whatever their pages.
 - If a batch is cut short and a line has a mistake of its own, as the cut one may, the message gives
   that mistake and doesn't say "cut short".
 - Looking up an unknown heading prints nothing, and succeeds.
