@@ -24,6 +24,7 @@ $ locators book lookup "whales, baleen"
 | `delete FIRST-LAST` | Deletes every heading's locators on those pages, or on one `PAGE`, as one batch |
 | `apply` | Reads one batch from standard input, as lines of `add HEADING: PAGE...` and `delete FIRST-LAST`, which may stand between `begin` and `end`. It skips blank lines and those that begin with `#` |
 | `lookup HEADING` | Prints the heading's pages in order, one on each line |
+| `list`, `list FIRST-LAST` | Prints `# generation N`, and then a line `add HEADING: PAGE...` for each heading that has locators. A range, or one `PAGE`, keeps just the locators on those pages |
 | `merge` | Merges all the segments into one. Smaller merges happen by themselves |
 | `verify` | Reads the whole index for damage, and lists its segments |
 
@@ -48,6 +49,10 @@ No other slip is guessed at. With its pages forgotten, `add Space: 1999` is conf
 
 Headings are compared byte for byte. **`Whales` and `whales` are different headings,** and so are the
 two Unicode spellings of "é" (one character, or `e` and a combining accent), though they look alike.
+
+`list` sorts headings by their bytes, with A-Z read as a-z. Ties go by the bytes as they are, so
+`Whales` is just before `whales`. It lists every heading as it is, even one that a batch's line
+can't take.
 
 The exit code is 1 if the index can't be read or written, 2 for a mistake in the command or the
 batch, 3 if a batch was saved but its confirmation couldn't be printed, and 101 if other output was

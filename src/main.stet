@@ -4,9 +4,10 @@ import file_changes
 import io
 import ./batch { Change, Heading }
 import ./batch_text
+import ./listing { Row }
 import ./locked_folder { LockedFolder }
 import ./manifest { Generation, Manifest }
-import ./pages { Page }
+import ./pages { Page, PageRange }
 import ./segment_file
 import ./store
 
@@ -68,8 +69,9 @@ type Command =
   // `begin` and `end` to have it refused if it's cut short
   | apply
   | lookup(heading: Text)  // print a heading's pages in order
-  | merge                  // merge all the segments into one, to save space
-  | verify                 // read the whole index for damage, and list its segments
+  | list(range: Text?)  // print the generation and every heading's pages, or just those in a range
+  | merge  // merge all the segments into one, to save space
+  | verify  // read the whole index for damage, and list its segments
 
 type SomePages = List<Page> where it.size > 0
 
@@ -95,10 +97,12 @@ fn apply(folder: Path, changes: [Change]) -> u8 {
   0
 }
 
-fn delete(folder: Path, range: Str) -> u8 {
-  deleted = batch_text.parse_range(range)
-    else return io.report(2, "locators: {batch_text.Problem.bad_range.message}")
+fn refuse_range() -> u8 {
+  io.report(2, "locators: {batch_text.Problem.bad_range.message}")
+}
 
+fn delete(folder: Path, range: Str) -> u8 {
+  deleted = batch_text.parse_range(range) else return refuse_range()
   apply(folder, [Change.delete(deleted)])
 }
 
@@ -125,11 +129,11 @@ fn apply_input(folder: Path) -> u8 {
   apply(folder, changes)
 }
 
-spec fn listing(found: [Page]) -> [u8] { found.flat_map(page => "{page}\n".bytes) }
+spec fn page_lines(found: [Page]) -> [u8] { found.flat_map(page => "{page}\n".bytes) }
 
 fn print_lookup(folder: Path, heading: Text) -> u8 {
   claim if succeeds {
-    last store.lookup(folder, heading) returned found and io.printed() == listing(found.pages)
+    last store.lookup(folder, heading) returned found and io.printed() == page_lines(found.pages)
   }
 
   // An older index may have headings that can't be entered now, so look before refusing one.
@@ -143,9 +147,20 @@ fn print_lookup(folder: Path, heading: Text) -> u8 {
 }
 
 fn print_pages(found: [Page]) {
-  claim io.printed() == listing(found)
+  claim io.printed() == page_lines(found)
 
   for page in found { Console.print("{page}") }
+}
+
+// Reads the whole index before it prints, so that damage can't leave half a list.
+fn print_list(folder: Path, range: PageRange) {
+  found = store.snapshot(folder)
+  print_rows(found.generation, listing.rows(found.live, range))
+}
+
+fn print_rows(generation: Generation, rows: [Row]) {
+  Console.print("# generation {generation}")
+  for row in rows { Console.print(row.line()) }
 }
 
 fn print_segments(current: Manifest) {
@@ -166,6 +181,9 @@ fn run(folder: Path, command: Command) -> u8 {
     :delete(range) => return delete(folder, range)
     :apply => return apply_input(folder)
     :lookup(heading) => return print_lookup(folder, heading)
+    :list(none) => print_list(folder, pages.every_page)
+    :list(some(range)) =>
+      print_list(folder, batch_text.parse_range(range) else return refuse_range())
     :merge => store.merge_all(folder)
     :verify => print_segments(store.verify(folder))
   }

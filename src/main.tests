@@ -225,6 +225,7 @@ test "the command line takes a heading that a batch's line can't have" with scen
   with_index(() => {
     expect run_command("book add 'Opus: 59 #1' 40") == printed("generation 1\n")
     expect run_command("book lookup 'Opus: 59 #1'") == printed("40\n")
+    expect run_command("book list") == printed("# generation 1\nadd Opus: 59 #1: 40\n")
   })
 }
 
@@ -247,6 +248,30 @@ test "a batch with `begin` and one without add up, and those refused between the
 
     expect run_command("book apply", input: "add whales: 44") == printed("generation 2\n")
     expect run_command("book lookup whales") == printed("12\n41\n44\n90\n")
+  })
+}
+
+test "list gives the generation, and the locators that are left on its pages" with scenarios {
+  with_index(() => {
+    expect run_command("book list") == printed("# generation 0\n")
+    _ = run_command("book apply", input: "add whales: 90 41 12\nadd krill: 45\nadd Zoo: 58 59\n")
+    _ = run_command("book apply", input: "delete 41-45\nadd whales: 42 9223372036854775807\n")
+
+    expect run_command("book list")
+      == printed("# generation 2\nadd whales: 12 42 90 9223372036854775807\nadd Zoo: 58 59\n")
+    expect run_command("book list 40-58")
+      == printed("# generation 2\nadd whales: 42\nadd Zoo: 58\n")
+    expect run_command("book list 59") == printed("# generation 2\nadd Zoo: 59\n")
+    expect run_command("book list 45") == printed("# generation 2\n")
+  })
+}
+
+test "list refuses a bad range as delete does" with scenarios {
+  with_index(() => {
+    for wrong in ["58-40", "140-58", "40-", "-58", "0", "xii", "''", "'40 58'"] {
+      outcome = run_command("book list {wrong}")
+      expect outcome.exit_code == 2 and outcome == run_command("book delete {wrong}")
+    }
   })
 }
 
@@ -305,6 +330,7 @@ test "a folder with no index isn't taken for an empty one" with scenarios {
   with_index(() => {
     write_file("letters/to-ahab", "")
     expect run_command("letters lookup whales") == failed(`"letters" has no index (init makes one)`)
+    expect run_command("letters list") == failed(`"letters" has no index (init makes one)`)
     expect run_command("boko add whales 1")
       == failed(`the batch isn't confirmed: "boko": no such file or folder`)
   })
@@ -405,6 +431,7 @@ test "verify lists the segments, and finds damage that a lookup doesn't meet" wi
     write_file("book/segment-000004", newest)
     expect run_command("book lookup Ahab") == printed("")
     expect run_command("book verify") == failed(`"book/segment-000004" is damaged`)
+    expect run_command("book list 1") == failed(`"book/segment-000004" is damaged`)
   })
 }
 
@@ -426,6 +453,7 @@ test "a damaged or missing file is reported, and nothing is built on it" with sc
       == if harm.file == "manifest" { failed(harm.message) } else { CommandResult {} }
     expect run_command("book verify") == failed(harm.message)
     expect run_command("book lookup whales") == failed(harm.message)
+    expect run_command("book list") == failed(harm.message)
     expect run_command("book add whales 2") == failed("the batch isn't confirmed: {harm.message}")
 
     write_file("book/segment-000002", "may be needed for a rescue")
@@ -504,6 +532,8 @@ test "a heading that an earlier version saved with a no-break space is still fou
     expect run_command("book merge") == CommandResult {}
     expect run_command("book lookup 'baleines\u{a0}'") == printed("41\n")
     expect run_command("book lookup baleines") == printed("7\n")
+    expect run_command("book list")
+      == printed("# generation 2\nadd baleines: 7\nadd baleines\u{a0}: 41\n")
   })
 }
 
@@ -556,6 +586,15 @@ test "whatever fails, a confirmed batch is kept and its generation isn't reused"
     expect run_command("book add Ahab 1") == printed("generation {if is_kept { 10 } else { 9 }}\n")
     expect run_command("book merge") == CommandResult {}
     expect files_in_book().size == 2
+  })
+}
+
+test "a list that runs during a change shows one generation" with scenarios {
+  other = each("book delete 1-20", "book merge")
+  with_index(() => {
+    add_two_batches()
+    check_concurrent("book list", other, reads: lookups)
+    check_concurrent(other, "book list", reads: lookups)
   })
 }
 

@@ -6,6 +6,8 @@ pub type Page = Int where it >= 1, "pages are numbered from 1"
 // The pages from `first` to `last`, including both.
 pub data PageRange { first: Page, last: Page } where first <= last
 
+pub const every_page = PageRange { first: 1, last: Int.max_value() }
+
 pub spec fn PageRange.covers(self, page: Int) -> Bool { @first <= page <= @last }
 
 // A set of pages, kept as ranges so that its size doesn't depend on how wide they are.

@@ -155,6 +155,17 @@ fn read_heading(folder: io.Folder, entry: Entry, heading: Text) -> Segment {
   segment_file.read_heading(open_segment(folder, entry), entry.file.directory, heading)
 }
 
+// The whole index at one generation. `live` holds just the locators that lookups give.
+pub data Snapshot { generation: Generation, live: Segment }
+
+pub fn snapshot(path: Path) -> Snapshot {
+  locked = LockedFolder.to_read(path)
+  current = read_manifest(locked.folder)
+  Snapshot { generation: current.generation(), live: read_live(locked.folder, current.entries) }
+}
+
+fn read_live(folder: io.Folder, entries: [Entry]) -> Segment { read_merged(folder, entries, 0) }
+
 // Reads every byte of every segment in force, and returns the manifest if none is damaged.
 pub fn verify(path: Path) -> Manifest {
   claim io.Folder.lock.calls.size <= 1

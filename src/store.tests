@@ -28,8 +28,11 @@ test "the store agrees with the model, through merges and power cuts" (steps: Li
       :power_cut(seed) => Disk.restart(seed)
     }
 
+    whole = snapshot(book)
+    expect whole.generation == expected.generation
     for topic in Topic.all {
       expect lookup(book, topic.heading).pages == expected.lookup(topic)
+      expect (whole.live.postings.get(topic.heading)?.pages else []) == expected.lookup(topic)
     }
   }
 }
