@@ -36,6 +36,9 @@ A batch that opens with a line `begin` has to close with a line `end`, and is re
 if its input stops before that. **A batch without `begin` ends where its input does,** so if the
 program that feeds it dies, the part that arrived is confirmed.
 
+A batch may open with `begin after N` in place of `begin`. It's then saved only if the index is at
+generation N, so it's saved once at most, however often it's entered. A new index is at generation 0.
+
 In an `add` line, the last colon ends the heading, and there's no quoting. Two likely slips are
 refused:
 - A comment after the pages, as in `add whales: 41 # was: 40`. That's any heading with a colon, then
@@ -55,8 +58,8 @@ two Unicode spellings of "é" (one character, or `e` and a combining accent), th
 can't take.
 
 The exit code is 1 if the index can't be read or written, 2 for a mistake in the command or the
-batch, 3 if a batch was saved but its confirmation couldn't be printed, and 101 if other output was
-lost.
+batch, 3 if a batch was saved but its confirmation couldn't be printed, 4 if the index isn't at the
+generation that `begin after` gave, and 101 if other output was lost.
 
 ## Backups
 Only a backup mends a damaged index. A copy that's made while a batch or a merge is running may not

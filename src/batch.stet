@@ -1,5 +1,6 @@
 // A batch is a list of changes that take effect together. Their order doesn't matter.
 import unicode
+import ./manifest { Generation }
 import ./pages { Page, PageRange }
 
 // A heading has to fit on a batch's line, which ignores the spaces around it.
@@ -14,6 +15,9 @@ fn is_heading(text: Str) -> Bool {
 }
 
 pub type Change = add(heading: Heading, pages: List<Page>) | delete(PageRange)
+
+// With `after`, the batch is saved only if the index is then at that generation.
+pub data Batch { changes: List<Change>, after: Generation? = none }
 
 pub spec fn adds(changes: [Change], heading: Text, page: Page) -> Bool {
   any change in changes {

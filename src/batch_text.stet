@@ -1,14 +1,16 @@
 // Reads a batch that's written with one change on each line:
 //
 //     # Chapter 3 was reflowed.
-//     begin
+//     begin after 1
 //     delete 40-58
 //     add whales, baleen: 41 44
 //     end
 //
-// `begin` and `end` may both be left out, but then nothing shows that the whole batch arrived.
+// `after N` may be left out. So may `begin` and `end` together, but then nothing shows that the
+// whole batch arrived.
 import unicode
-import ./batch { Change, Heading }
+import ./batch { Batch, Change, Heading }
+import ./manifest { Generation }
 import ./pages { Page, PageRange }
 
 pub table Problem | message: LogLine {
@@ -20,6 +22,7 @@ pub table Problem | message: LogLine {
   inline_comment  | "put a comment on a line of its own, or if the `#` is part of the heading, use the `add` command"
   colon_in_number | "the last colon is between two digits, so put a space after it, or if it's part of the heading, end the line with `: PAGE...`"
   bad_range       | "expected a page or a rising range of pages, such as 40-58"
+  bad_generation  | "expected `begin after N`, where N is a whole number from 0"
   late_begin      | "`begin` can only come once, before the first change"
   stray_end       | "`end` has no `begin` to close"
   after_end       | "a change can't come after `end`"
@@ -31,7 +34,7 @@ pub table Incomplete | message: LogLine {
   no_changes         | "the batch has no changes"
 }
 
-pub type Statement = begin | change(Change) | end
+pub type Statement = begin(after: Generation?) | change(Change) | end
 
 fn parse_page(text: Str) -> Page? { Page.of(try text.parse_digits(10)) }
 
@@ -40,6 +43,13 @@ pub fn parse_range(text: Str) -> PageRange? {
   first = try parse_page(from)
   last = try parse_page(to else from)
   if first <= last { PageRange { first, last } } else { none }
+}
+
+fn parse_after(text: Str) -> Generation {
+  words = text.words().list()
+  if words.first() != "after" { fail Problem.unknown_change }
+  [_, number] = words else fail Problem.bad_generation
+  number.parse_digits(10) else fail Problem.bad_generation
 }
 
 fn looks_like_pages(text: Str) -> Bool {
@@ -81,7 +91,8 @@ pub fn parse_line(line: [u8]) -> Statement? {
   if text.is_empty() or text.starts_with("#") { return none }
 
   match text.cut(' ') {
-    ("begin", none) => Statement.begin
+    ("begin", none) => Statement.begin(none)
+    ("begin", some(rest)) => Statement.begin(parse_after(rest))
     ("end", none) => Statement.end
     ("add", some(rest)) => Statement.change(parse_addition(rest))
     ("delete", some(rest)) => {
@@ -96,22 +107,24 @@ type Stage = no_begin | begun | ended
 // The part of a batch that has been read. Only `finish` gives out its changes.
 pub type Draft {
   stage: Stage = :no_begin,
+  after: Generation? = none,
   changes: List<Change> = [],
   pub readonly statements: ProofOnly<List<Statement>> = proof_only([]),
 }
   claim match @stage {
-    :no_begin => @statements == listed(@changes)
-    :begun => @statements == [Statement.begin] + listed(@changes)
-    :ended => @statements == [Statement.begin] + listed(@changes) + [Statement.end]
+    :no_begin => @statements == listed(@changes) and @after is none
+    :begun => @statements == [Statement.begin(@after)] + listed(@changes)
+    :ended => @statements == [Statement.begin(@after)] + listed(@changes) + [Statement.end]
   }
 
 spec fn listed(changes: [Change]) -> [Statement] { changes.map(change => Statement.change(change)) }
 
-// The statements are all of these changes and no others, either alone or between `begin` and `end`.
-pub spec fn is_whole_batch(statements: [Statement], changes: [Change]) -> Bool {
-  changes.size > 0
-    and (statements == listed(changes)
-      or statements == [Statement.begin] + listed(changes) + [Statement.end])
+// The statements are all of the batch's changes and no others, either alone or between `begin` and
+// `end`. The batch has just the generation that its `begin` gave.
+pub spec fn is_whole_batch(statements: [Statement], whole: Batch) -> Bool {
+  whole.changes.size > 0
+    and ((statements == listed(whole.changes) and whole.after is none)
+      or statements == [Statement.begin(whole.after)] + listed(whole.changes) + [Statement.end])
 }
 
 pub fn Draft.new() -> Draft {
@@ -125,9 +138,9 @@ pub fn Draft.add(edit self, take statement: Statement) {
 
   spec next = @statements + [statement]
   match take statement {
-    :begin => {
+    :begin(after) => {
       if @stage is not :no_begin or not @changes.is_empty() { fail Problem.late_begin }
-      @stage = :begun
+      (@stage, @after) = (:begun, after)
     }
     :change(change) => {
       if @stage is :ended { fail Problem.after_end }
@@ -143,15 +156,16 @@ pub fn Draft.add(edit self, take statement: Statement) {
 }
 
 // Call this when the input has ended, and not at `end`, since a mistake may follow that.
-pub fn Draft.finish(take self) -> List<Change> {
+pub fn Draft.finish(take self) -> Batch {
   claim if succeeds { is_whole_batch(old @statements, result) }
 
   // Input that stops anywhere between `begin` and `end` gives no changes to save.
-  claim if (old @statements).has(:begin) and not (old @statements).has(:end) {
+  claim if (old @statements).any(statement => statement is :begin(_))
+      and not (old @statements).has(:end) {
     fails Incomplete.cut_short
   }
 
   if @stage is :begun { fail Incomplete.cut_short }
   if @changes.is_empty() { fail Incomplete.no_changes }
-  @changes
+  Batch { changes: @changes, after: @after }
 }

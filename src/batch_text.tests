@@ -6,7 +6,9 @@ test "each kind of line" {
   expect parse_line("  add  2001: A Space Odyssey :9 ") == addition("2001: A Space Odyssey", [9])
   expect parse_line("delete 40-58") == deletion(40, 58)
   expect parse_line("delete 40") == deletion(40, 40)
-  expect parse_line(each("begin", " \tbegin ")) == Statement.begin
+  expect parse_line(each("begin", " \tbegin ")) == Statement.begin(none)
+  expect parse_line(each("begin after 0", " begin  after  00\r")) == Statement.begin(0)
+  expect parse_line("begin after 12") == Statement.begin(12)
   expect parse_line(each("end", "  end\r")) == Statement.end
   expect parse_line("add end: 4") == addition("end", [4])
   expect parse_line("# delete 40") is none
@@ -25,6 +27,12 @@ test "a page is a whole number from 1 up" {
   wrong = each("", "0", "-4", "+4", "xii", "1,200", "41-43", "9223372036854775808")
   expect parse_line("add whales: {wrong}") fails :bad_pages
   expect parse_line("add whales 4") fails :bad_pages
+}
+
+test "a generation is a whole number from 0" {
+  wrong = each("", "-1", "+1", "one", "1.0", "1 2", "1 # list", "9223372036854775808")
+  expect parse_line("begin after {wrong}") fails :bad_generation
+  expect parse_line(each("begin after1", "begin After 1", "begin before 1")) fails :unknown_change
 }
 
 test "a range is never guessed at" {

@@ -2,7 +2,7 @@
 import cli
 import file_changes
 import io
-import ./batch { Change, Heading }
+import ./batch { Batch, Change, Heading }
 import ./batch_text
 import ./listing { Row }
 import ./locked_folder { LockedFolder }
@@ -66,7 +66,8 @@ type Command =
   | add(heading: Heading, pages: SomePages)  // add locators, as one batch
   | delete(range: Text)  // delete every locator on some pages, such as 40-58, as one batch
   // read lines of `add HEADING: PAGE...` and `delete FIRST-LAST`, as one batch. Put them between
-  // `begin` and `end` to have it refused if it's cut short
+  // `begin` and `end` to have it refused if it's cut short. With `begin after N`, it's saved only
+  // if the index is at generation N
   | apply
   | lookup(heading: Text)  // print a heading's pages in order
   | list(range: Text?)  // print the generation and every heading's pages, or just those in a range
@@ -80,9 +81,12 @@ Options is cli.Cli { folder as "FOLDER", command as "COMMAND" }
 // Prints at once, so that the confirmation isn't lost in a buffer if the program is killed.
 fn confirm(generation: Generation) { io.write_stdout("generation {generation}\n") }
 
-fn apply(folder: Path, changes: [Change]) -> u8 {
-  generation = store.apply(folder, changes) catch e {
-    return io.report(1, "locators: the batch isn't confirmed: {e}")
+fn apply(folder: Path, entered: Batch) -> u8 {
+  generation = store.apply(folder, entered) catch e {
+    return match e {
+      store.WrongGeneration(refusal) => io.report(4, "locators: {refusal}")
+      else => io.report(1, "locators: the batch isn't confirmed: {e}")
+    }
   }
 
   confirm(generation) catch e {
@@ -103,7 +107,7 @@ fn refuse_range() -> u8 {
 
 fn delete(folder: Path, range: Str) -> u8 {
   deleted = batch_text.parse_range(range) else return refuse_range()
-  apply(folder, [Change.delete(deleted)])
+  apply(folder, Batch { changes: [Change.delete(deleted)] })
 }
 
 // Reads the whole batch before it saves any of it, or keeps other runs waiting.
@@ -125,8 +129,8 @@ fn apply_input(folder: Path) -> u8 {
     return io.report(2, "locators: line {line_number}: {problem.message}")
   }
 
-  changes = draft.finish() catch e { return io.report(2, "locators: {e.message}") }
-  apply(folder, changes)
+  entered = draft.finish() catch e { return io.report(2, "locators: {e.message}") }
+  apply(folder, entered)
 }
 
 spec fn page_lines(found: [Page]) -> [u8] { found.flat_map(page => "{page}\n".bytes) }
@@ -177,7 +181,7 @@ fn print_segments(current: Manifest) {
 fn run(folder: Path, command: Command) -> u8 {
   match command {
     :init => store.init(folder)
-    :add(heading, added) => return apply(folder, [Change.add(heading, added)])
+    :add(heading, added) => return apply(folder, Batch { changes: [Change.add(heading, added)] })
     :delete(range) => return delete(folder, range)
     :apply => return apply_input(folder)
     :lookup(heading) => return print_lookup(folder, heading)

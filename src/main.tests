@@ -107,6 +107,39 @@ test "a misplaced `begin`, `end` or change is reported with its line" with scena
   })
 }
 
+fn refused_at(actual: Int, after: Int) -> CommandResult {
+  message = "the batch begins after {after}, but the index is at generation {actual}"
+  CommandResult { exit_code: 4, stderr: "locators: {message}\n" }
+}
+
+test "a batch with `begin after` is saved only at that generation" with scenarios {
+  with_index(() => {
+    first = "begin after 0\nadd whales: 41\nend\n"
+    second = "begin after 1\ndelete 41\nadd whales: 42\nend\n"
+    expect run_command("book apply", input: second) == refused_at(0, after: 1)
+    expect run_command("book apply", input: first) == printed("generation 1\n")
+    expect run_command("book apply", input: second) == printed("generation 2\n")
+
+    // A merge doesn't take the generation back, even if it leaves no locator.
+    _ = run_command("book delete 42")
+    _ = run_command("book merge")
+    expect run_command("book apply", input: first) == refused_at(3, after: 0)
+    expect run_command("book apply", input: second) == refused_at(3, after: 1)
+    expect run_command("book list") == printed("# generation 3\n")
+    expect files_in_book().size == 2
+  })
+}
+
+test "a mistake, or being cut short, is reported before a wrong generation" with scenarios {
+  with_index(() => {
+    expect run_command("book apply", input: "begin after 7\ndelete 1\n") == refused(cut_short)
+    expect run_command("book apply", input: "begin after 7\nend\n")
+      == refused("the batch has no changes")
+    expect run_command("book apply", input: "begin after 7\ndelete 1\nend\ndelete 2\n")
+      == refused("line 4: a change can't come after `end`")
+  })
+}
+
 type FewEdits = List<Edit> where 1 <= it.size <= 4
 
 // What stands before each line of a batch, and what ends the line.
@@ -162,16 +195,19 @@ test "a batch with `begin` is saved whole or not at all, at whatever byte it's c
 
 table LineKind | text: Str {
   begin        | "begin"
+  begin_after  | "begin after 0"
   end          | "end"
   change       | "add whales: 7"
   comment      | "# begin"
 }
 
+fn has_begin(kinds: [LineKind]) -> Bool { kinds.has(:begin) or kinds.has(:begin_after) }
+
 // The ticket's rules for where a line may stand, given the lines above it.
 fn is_misplaced(kind: LineKind, above: [LineKind]) -> Bool {
   match kind {
-    :begin => above.has(:change) or above.has(:begin)
-    :end => not above.has(:begin) or above.has(:end)
+    :begin | :begin_after => above.has(:change) or has_begin(above)
+    :end => not has_begin(above) or above.has(:end)
     :change => above.has(:end)
     :comment => false
   }
@@ -181,16 +217,19 @@ test "every order of `begin`, `end`, changes and comments gets the right answer"
   first = each(LineKind.all)
   with_index(() => {
     var generation = 0
-    for choice in 0..64 {
-      kinds = [first] + [1, 4, 16].map(place => LineKind.all[choice / place % 4])
+    count = LineKind.all.size
+    for choice in 0..count.pow(3) {
+      kinds = [first] + [0, 1, 2].map(place => LineKind.all[choice / count.pow(place) % count])
       outcome = run_command("book apply", input: kinds.map(kind => "{kind.text}\n").join(""))
       if [0, 1, 2, 3].find_where(at => is_misplaced(kinds[at], kinds[..at])) is some(at) {
         expect outcome.exit_code == 2 and outcome.stdout == ""
         expect outcome.stderr.starts_with("locators: line {at + 1}: ")
-      } else if kinds.has(:begin) and not kinds.has(:end) {
+      } else if has_begin(kinds) and not kinds.has(:end) {
         expect outcome == refused(cut_short)
       } else if not kinds.has(:change) {
         expect outcome == refused("the batch has no changes")
+      } else if kinds.has(:begin_after) and generation != 0 {
+        expect outcome == refused_at(generation, after: 0)
       } else {
         generation += 1
         expect outcome == printed("generation {generation}\n")
@@ -589,6 +628,21 @@ test "whatever fails, a confirmed batch is kept and its generation isn't reused"
   })
 }
 
+test "whatever fails, a batch that's entered again is saved once, and then is safe" with scenarios {
+  with_index(() => {
+    add_two_batches()
+    input = "begin after 2\n{reflow}end\n"
+    first = simulate(() => run_command("book apply", input: input))
+    second = run_command("book apply", input: input)
+    if second != refused_at(3, after: 2) {
+      expect first.stdout == "" and second == printed("generation 3\n")
+    }
+
+    power_loss()
+    expect run_command("book list") == printed("# generation 3\nadd Ahab: 13\nadd whales: 5 50\n")
+  })
+}
+
 test "a list that runs during a change shows one generation" with scenarios {
   other = each("book delete 1-20", "book merge")
   with_index(() => {
@@ -624,5 +678,19 @@ test "batches that race with each other and with a merge get their own generatio
 
     expect outputs.sorted() == ["generation 10\n", "generation 11\n", "generation 9\n"]
     expect run_command("book lookup Ahab") == printed("1\n2\n3\n")
+  })
+}
+
+test "of runs that race with the same `begin after`, just one is saved" with scenarios {
+  with_index(() => {
+    fill_until_merge_is_near()
+    outcomes = simulate(only: [], () => {
+      tasks.map_index(3, _ => run_command("book apply", input: "begin after 8\n{reflow}end\n"))
+    })
+
+    expect outcomes.sorted_by(outcome => outcome.exit_code)
+      == [printed("generation 9\n"), refused_at(9, after: 8), refused_at(9, after: 8)]
+    expect run_command("book list 1-99")
+      == printed("# generation 9\nadd Ahab: 13\nadd whales: 50 52 53 54 55\n")
   })
 }

@@ -5,7 +5,7 @@
 // Each call locks the folder and starts from the manifest, which is all the recovery there is.
 import file_changes
 import io
-import ./batch { Change }
+import ./batch { Batch }
 import ./locked_folder { LockedFolder }
 import ./manifest { Entry, Generation, Manifest, StoredFile }
 import ./merging
@@ -23,6 +23,15 @@ pub Refusal is Shown {
       :no_index(folder) => "{folder} has no index (init makes one)"
       :lost_manifest(folder) => "{folder} has segments, but its manifest is missing"
     }
+  }
+}
+
+// A batch was meant to come after another generation than the one that the index is at.
+pub data WrongGeneration { expected: Generation, actual: Generation }
+
+pub WrongGeneration is Shown {
+  fn text(self) -> LogLine {
+    "the batch begins after {@expected}, but the index is at generation {@actual}"
   }
 }
 
@@ -79,12 +88,12 @@ pub fn init(path: Path) {
 
 // Writes a batch as a new segment, and returns its generation once it's durable. After a failure,
 // the batch is there whole or not at all.
-pub fn apply(path: Path, changes: [Change]) -> Generation {
+pub fn apply(path: Path, entered: Batch) -> Generation {
   claim before save_manifest(_, next) {
     last recover returned current
       and last write_segment(_, _, written) returned file
       and has_saved(file, written)
-      and written.is_of(changes)
+      and written.is_of(entered.changes)
       and next == current.with_batch(file)
   }
 
@@ -96,7 +105,14 @@ pub fn apply(path: Path, changes: [Change]) -> Generation {
   locked = LockedFolder.to_edit(path)
   folder = locked.folder
   current = recover(folder)
-  next = current.with_batch(write_segment(folder, current, Segment.of(changes)))
+  if entered.after is some(expected) and expected != current.generation() {
+    // The refusal may tell the indexer that an earlier run saved this batch, and that run may have
+    // died before its manifest was durable.
+    folder.sync()
+    fail WrongGeneration { expected, actual: current.generation() }
+  }
+
+  next = current.with_batch(write_segment(folder, current, Segment.of(entered.changes)))
   save_manifest(folder, next)
   next.generation()
 }

@@ -20,8 +20,10 @@ test "the store agrees with the model, through merges and power cuts" (steps: Li
   for step in steps {
     match step {
       :enter(edits) => {
+        entered = Batch { changes: model.changes_of(edits), after: expected.generation }
         expected.apply(edits)
-        expect apply(book, model.changes_of(edits)) == expected.generation
+        expect apply(book, entered) == expected.generation
+        expect apply(book, entered) fails WrongGeneration { .. }
         merge_if_due(book)
       }
       :merge_newest(count) => merge_newest(count % 6)
