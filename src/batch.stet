@@ -1,6 +1,7 @@
 // A batch is a list of changes that take effect together. Their order doesn't matter.
 import unicode
 import ./manifest { Generation }
+import ./moves { Move }
 import ./pages { Page, PageRange }
 
 // A heading has to fit on a batch's line, which ignores the spaces around it.
@@ -14,10 +15,14 @@ fn is_heading(text: Str) -> Bool {
     and not text.chars.any(char => char.is_unsafe_to_print())
 }
 
-pub type Change = add(heading: Heading, pages: List<Page>) | delete(PageRange)
+pub type Change = add(heading: Heading, pages: List<Page>) | delete(PageRange) | move(Move)
 
-// With `after`, the batch is saved only if the index is then at that generation.
+pub fn has_moves(changes: [Change]) -> Bool { changes.any(change => change is :move(_)) }
+
+// With `after`, the batch is saved only if the index is then at that generation. A move needs
+// that, since it would move the locators again if it were entered twice.
 pub data Batch { changes: List<Change>, after: Generation? = none }
+  where after is not none or not has_moves(changes)
 
 pub spec fn adds(changes: [Change], heading: Text, page: Page) -> Bool {
   any change in changes {
@@ -27,4 +32,12 @@ pub spec fn adds(changes: [Change], heading: Text, page: Page) -> Bool {
 
 pub spec fn deletes(changes: [Change], page: Page) -> Bool {
   any change in changes { change is :delete(range) and range.covers(page) }
+}
+
+pub spec fn moves_from(changes: [Change], page: Page) -> Bool {
+  any change in changes { change is :move(move) and move.from.covers(page) }
+}
+
+pub spec fn moves_to(changes: [Change], page: Page, landing: Page) -> Bool {
+  any change in changes { change is :move(move) and move.takes(page, landing) }
 }

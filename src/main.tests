@@ -140,7 +140,7 @@ test "a mistake, or being cut short, is reported before a wrong generation" with
   })
 }
 
-type FewEdits = List<Edit> where 1 <= it.size <= 4
+type FewEdits = List<Edit> where 1 <= it.size <= 4 and it.all(step => step is not :move(..))
 
 // What stands before each line of a batch, and what ends the line.
 table Layout | before: Str       | ending: Str {
@@ -153,6 +153,7 @@ fn line_of(step: Edit) -> Text {
   match step {
     :add(topic, page) => "add {topic.heading}: {page}"
     :delete(a, b) => "delete {min(a, b)}-{max(a, b)}"
+    :move(a, b, to) => "move {min(a, b)}-{max(a, b)} to {to}"
   }
 }
 

@@ -49,7 +49,7 @@ test "lookups agree with the model, whichever runs are merged" (steps: List<Step
     match step {
       :apply(edits) => {
         expected.apply(edits)
-        segments.push(Segment.of(model.changes_of(edits)))
+        segments.push(Segment.of(model.changes_of(edits), merge(segments, has_older: false)))
       }
       :merge_run(start, length) => {
         from = Int(start) % (segments.size + 1)

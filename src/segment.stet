@@ -2,7 +2,11 @@
 //
 // A segment's deletions apply to the segments before it, and never to its own locators. So a
 // segment's place in the list stands for its generation, and no locator has to carry one.
+//
+// A move is kept as a deletion of its range, and the locators that it found there, on their new
+// pages. So lookups, merges and files know nothing of moves.
 import ./batch { Change }
+import ./moves { MoveSet }
 import ./pages { Page, PageRange, PostingList, RangeSet }
 
 pub data Segment { postings: Map<Text, PostingList> = Map(), deleted: RangeSet = RangeSet.of([]) }
@@ -32,10 +36,17 @@ pub spec fn Segment.is_of(self, changes: [Change]) -> Bool {
   }) and every page: Page { @deleted.covers(page) == batch.deletes(changes, page) }
 }
 
-pub fn Segment.of(changes: [Change]) -> Segment {
+// Where the moves take these pages, leaving out those that are deleted or not moved.
+fn landings(list: PostingList, moving: MoveSet, deleted: RangeSet) -> List<Page> {
+  list.pages.filter_map(page => if deleted.has(page) { none } else { moving.landing(page) })
+}
+
+// `live` holds the index's locators from before the batch. Only moves need it.
+pub fn Segment.of(changes: [Change], live: Segment = Segment {}) -> Segment {
   claim result.is_of(changes)
 
   var added = Map<Text, List<Page>>(), ranges = List<PageRange>()
+  var moving = MoveSet.new(), vacated = List<PageRange>()
   for at, change in changes {
     invariant every heading: Text {
       every page: Page {
@@ -51,7 +62,17 @@ pub fn Segment.of(changes: [Change]) -> Segment {
     match change {
       :add(heading, new_pages) => added.get_or_insert(heading, []).extend(new_pages)
       :delete(range) => ranges.push(range)
+      :move(move) => {
+        if not moving.add(move) { panic("a batch's moves share no page") }
+        vacated.push(move.from)
+      }
     }
+  }
+
+  deleted = RangeSet.of(ranges)
+  for heading, list in live.postings {
+    landed = landings(list, moving, deleted)
+    if not landed.is_empty() { added.get_or_insert(heading, []).extend(landed) }
   }
 
   var postings = Map<Text, PostingList>()
@@ -66,7 +87,7 @@ pub fn Segment.of(changes: [Change]) -> Segment {
     postings[heading] = PostingList.of(list)
   }
 
-  Segment { postings, deleted: RangeSet.of(ranges) }
+  Segment { postings, deleted: RangeSet.of(ranges + vacated) }
 }
 
 pub fn lookup(segments: [Segment], heading: Text) -> PostingList {

@@ -1,7 +1,21 @@
+import ./merging
 import ./model { Edit, Model, Topic }
+import ./moves { Move }
 
 fn whales(added: [Page]) -> Change { :add("whales", copy added) }
 fn reflow(first: Page, last: Page) -> Change { :delete(PageRange { first, last }) }
+
+fn shift(first: Page, last: Page, to: Page) -> Change {
+  :move(Move { from: PageRange { first, last }, to })
+}
+
+// The pages that are left after the changes, which have to be the same in either order.
+fn whales_after(before: [Page], changes: [Change]) -> List<Page> {
+  older = Segment.of([whales(before)])
+  newer = Segment.of(changes, older)
+  expect Segment.of(changes.reversed(), older) == newer
+  copy lookup([older, newer], "whales").pages
+}
 
 test "a deletion removes every heading's older locators in its range" {
   segments = [
@@ -21,10 +35,27 @@ test "replacements entered with a deletion or after it survive" {
   expect lookup(segments, "whales").pages == [41, 42, 43]
 }
 
+test "a move takes the locators in its range, once, and leaves the others" {
+  expect whales_after([9, 10, 12, 14, 15], [shift(10, 14, to: 12)]) == [9, 12, 14, 15, 16]
+  expect whales_after([1, 2, 5], [shift(1, 2, to: 5), shift(5, 6, to: 1)]) == [1, 5, 6]
+  expect whales_after([1, 2], [shift(1, 1, to: 2), shift(2, 2, to: 3)]) == [2, 3]
+  expect whales_after([1, 2, 3], [shift(1, 1, to: 3), shift(2, 2, to: 3)]) == [3]
+  expect whales_after([4, 5], [shift(1, 4, to: 1), shift(6, 9, to: 5)]) == [4, 5]
+}
+
+test "a deletion is in the old page numbers, and an addition is in the new" {
+  expect whales_after([10, 11], [shift(10, 11, to: 20), reflow(11, 11)]) == [20]
+  expect whales_after([10, 21], [shift(10, 11, to: 20), reflow(20, 21)]) == [20]
+  expect whales_after([10], [shift(10, 11, to: 20), whales([11])]) == [11, 20]
+}
+
 test "lookups agree with the model" (batches: List<List<Edit>>) {
-  var expected = Model.new()
-  for edits in batches { expected.apply(edits) }
-  segments = batches.map(edits => Segment.of(model.changes_of(edits)))
+  var expected = Model.new(), segments = List<Segment>()
+  for edits in batches {
+    expected.apply(edits)
+    segments.push(Segment.of(model.changes_of(edits), merging.merge(segments, has_older: false)))
+  }
+
   for topic in Topic.all {
     expect lookup(segments, topic.heading).pages == expected.lookup(topic)
   }

@@ -31,7 +31,8 @@ test "a segment reads back, whole or by heading" (
   block_bytes: u8,
   other: Text,
 ) {
-  written = Segment.of(changes)
+  // A file never holds a move, but only the deletion and the locators that stand for it.
+  written = Segment.of(changes.filter(change => change is not :move(_)))
   encoded = encode(written, block_bytes)
   file = file_holding(encoded.contents)
   expect read_all(file, encoded.directory) == written

@@ -112,7 +112,13 @@ pub fn apply(path: Path, entered: Batch) -> Generation {
     fail WrongGeneration { expected, actual: current.generation() }
   }
 
-  next = current.with_batch(write_segment(folder, current, Segment.of(entered.changes)))
+  live = if batch.has_moves(entered.changes) {
+    read_live(folder, current.entries)
+  } else {
+    Segment {}
+  }
+
+  next = current.with_batch(write_segment(folder, current, Segment.of(entered.changes, live)))
   save_manifest(folder, next)
   next.generation()
 }
