@@ -22,7 +22,7 @@ $ locators book lookup "whales, baleen"
 | `init` | Makes an empty index, or keeps the one that's there |
 | `add HEADING PAGE...` | Adds locators, as one batch |
 | `delete FIRST-LAST` | Deletes every heading's locators on those pages, or on one `PAGE`, as one batch |
-| `apply` | Reads one batch from standard input, as lines of `add HEADING: PAGE...` and `delete FIRST-LAST`, which may stand between `begin` and `end`. It skips blank lines and those that begin with `#` |
+| `apply` | Reads one batch from standard input, as lines of `add HEADING: PAGE...`, `delete FIRST-LAST` and `move FIRST-LAST to PAGE`, which may stand between `begin` and `end`. It skips blank lines and those that begin with `#` |
 | `lookup HEADING` | Prints the heading's pages in order, one on each line |
 | `list`, `list FIRST-LAST` | Prints `# generation N`, and then a line `add HEADING: PAGE...` for each heading that has locators. A range, or one `PAGE`, keeps just the locators on those pages |
 | `merge` | Merges all the segments into one. Smaller merges happen by themselves |
@@ -60,6 +60,67 @@ can't take.
 The exit code is 1 if the index can't be read or written, 2 for a mistake in the command or the
 batch, 3 if a batch was saved but its confirmation couldn't be printed, 4 if the index isn't at the
 generation that `begin after` gave, and 101 if other output was lost.
+
+## A reflow from start to end
+The chapter on pages 40-58 has grown by two pages, and the book ended on page 400. List the chapter's
+locators:
+
+```console
+$ locators book list 40-58
+# generation 1
+add krill: 45
+add whales: 41 58
+```
+
+Put those lines in a file, say `reflow.txt`, and correct their pages. Open it with `begin after` and
+the generation that was listed, delete the chapter's old pages, and move the later ones:
+
+```text
+begin after 1
+delete 40-58
+move 59-400 to 61
+add krill: 46
+add whales: 41 60
+end
+```
+
+```console
+$ locators book apply < reflow.txt
+generation 2
+```
+
+A heading that a batch's line can't take is listed and moved like any other. If it's in the chapter,
+leave its line out, and enter it afterward by the command line's `add`.
+
+### If it isn't confirmed
+If you didn't see `generation 2`, **enter the same file again, unchanged,** before any other batch.
+It can't be saved twice.
+
+| What you get | What it means |
+|-|-|
+| `generation 2` | It's saved now. |
+| Exit code 4, "at generation 2" | One batch has been saved since the list. If no other was entered, it's this one, and you're done. |
+| Exit code 4, at another generation | Other batches were entered, or this isn't the index that you listed. |
+| Exit code 2 | The file has a mistake or was cut short, and this run saved nothing. Mend it, and enter it again. |
+| Exit code 1 | The index couldn't be read or written. Mend that, and enter the file again. |
+
+**Don't just raise the N to get past exit code 4,** since that could move the pages twice. If other
+batches may have been entered, see by `list` whether the pages have moved. If they haven't, start
+again from a new list.
+
+### Moves
+`move FIRST-LAST to PAGE` moves every heading's locators on those pages, so that FIRST becomes PAGE
+and the rest keep their distance from it. A single page may stand for the range. It's only allowed in
+a batch that opens with `begin after N`.
+
+- Deleted and moved ranges are in the page numbers from before the batch. Added pages are in the new
+  numbers, and aren't moved.
+- A locator on a deleted page is deleted, even if a move covers it too. One that's moved onto a
+  deleted page survives.
+- Each locator moves once at most, so two moves can swap chapters.
+- Locators that are already on the target pages stay, unless they're deleted or moved themselves.
+- A move is a mistake if its range shares a page with an earlier move's in the batch, or if LAST would
+  land beyond the largest page.
 
 ## Backups
 Only a backup mends a damaged index. A copy that's made while a batch or a merge is running may not

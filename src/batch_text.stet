@@ -3,25 +3,31 @@
 //     # Chapter 3 was reflowed.
 //     begin after 1
 //     delete 40-58
+//     move 59-400 to 61
 //     add whales, baleen: 41 44
 //     end
 //
-// `after N` may be left out. So may `begin` and `end` together, but then nothing shows that the
-// whole batch arrived.
+// With no move, `after N` may be left out. So may `begin` and `end` together, but then nothing
+// shows that the whole batch arrived.
 import unicode
 import ./batch { Batch, Change, Heading }
 import ./manifest { Generation }
+import ./moves { Move, MoveSet }
 import ./pages { Page, PageRange }
 
 pub table Problem | message: LogLine {
   not_utf8        | "this isn't UTF-8"
   line_break      | "a line has to end with LF or CR LF, and have no other line break"
-  unknown_change  | "expected `add HEADING: PAGE...` or `delete FIRST-LAST`"
+  unknown_change  | "expected `add HEADING: PAGE...`, `delete FIRST-LAST` or `move FIRST-LAST to PAGE`"
   bad_heading     | "a heading can't be blank or have control characters"
   bad_pages       | "expected a colon and then page numbers from 1 up, with spaces between them"
   inline_comment  | "put a comment on a line of its own, or if the `#` is part of the heading, use the `add` command"
   colon_in_number | "the last colon is between two digits, so put a space after it, or if it's part of the heading, end the line with `: PAGE...`"
   bad_range       | "expected a page or a rising range of pages, such as 40-58"
+  bad_move        | "expected `move FIRST-LAST to PAGE`, such as `move 59-400 to 61`"
+  past_last_page  | "the move would take its last page beyond the largest, which is 9223372036854775807"
+  clashing_move   | "this move's range shares a page with an earlier move's"
+  unguarded_move  | "a batch with a move has to open with `begin after N` and close with `end`, where N is the generation that `list` prints"
   bad_generation  | "expected `begin after N`, where N is a whole number from 0"
   late_begin      | "`begin` can only come once, before the first change"
   stray_end       | "`end` has no `begin` to close"
@@ -43,6 +49,13 @@ pub fn parse_range(text: Str) -> PageRange? {
   first = try parse_page(from)
   last = try parse_page(to else from)
   if first <= last { PageRange { first, last } } else { none }
+}
+
+fn parse_move(text: Str) -> Move {
+  [range, "to", page] = text.words().list() else fail Problem.bad_move
+  from = parse_range(range) else fail Problem.bad_range
+  to = parse_page(page) else fail Problem.bad_move
+  Move.checked(from, to) else fail Problem.past_last_page
 }
 
 fn parse_after(text: Str) -> Generation {
@@ -98,6 +111,7 @@ pub fn parse_line(line: [u8]) -> Statement? {
     ("delete", some(rest)) => {
       Statement.change(:delete(parse_range(rest.trim()) else fail Problem.bad_range))
     }
+    ("move", some(rest)) => Statement.change(:move(parse_move(rest)))
     else => fail Problem.unknown_change
   }
 }
@@ -109,6 +123,7 @@ pub type Draft {
   stage: Stage = :no_begin,
   after: Generation? = none,
   changes: List<Change> = [],
+  moving: MoveSet = MoveSet.new(),
   pub readonly statements: ProofOnly<List<Statement>> = proof_only([]),
 }
   claim match @stage {
@@ -144,6 +159,11 @@ pub fn Draft.add(edit self, take statement: Statement) {
     }
     :change(change) => {
       if @stage is :ended { fail Problem.after_end }
+      if change is :move(move) {
+        if @after is none { fail Problem.unguarded_move }
+        if not @moving.add(move) { fail Problem.clashing_move }
+      }
+
       @changes.push(change)
     }
     :end => {

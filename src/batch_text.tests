@@ -17,7 +17,7 @@ test "each kind of line" {
 
 test "each kind of mistake" {
   expect parse_line([0xff]) fails :not_utf8
-  expect parse_line(each("remove 4", "add", "delete")) fails :unknown_change
+  expect parse_line(each("remove 4", "add", "delete", "move")) fails :unknown_change
   expect parse_line(each("begin 4", "Begin", "end # done", "ending", "en")) fails :unknown_change
   expect parse_line(each("add : 4", "add a\tb: 4")) fails :bad_heading
   expect parse_line(each("add a\u{202e}b: 4", "add a\u{200f}b: 4")) fails :bad_heading
@@ -29,6 +29,28 @@ test "a page is a whole number from 1 up" {
   expect parse_line("add whales 4") fails :bad_pages
 }
 
+test "a move has a range or a page, `to`, and a page" {
+  expect parse_line(each("move 59-400 to 61", " move  59-400  to  61 \r"))
+    == Statement.change(:move(Move { from: PageRange { first: 59, last: 400 }, to: 61 }))
+  expect parse_line("move 7 to 7")
+    == Statement.change(:move(Move { from: PageRange { first: 7, last: 7 }, to: 7 }))
+
+  wrong = each(
+    "5",
+    "5 to",
+    "5 6",
+    "5 by 6",
+    "5 to 0",
+    "5 to +2",
+    "5-6 to 7-8",
+    "5 to 6 # why",
+    "5to6",
+    "40 58 to 1",
+  )
+  expect parse_line("move {wrong}") fails :bad_move
+  expect parse_line("move 1-2 to 9223372036854775807") fails :past_last_page
+}
+
 test "a generation is a whole number from 0" {
   wrong = each("", "-1", "+1", "one", "1.0", "1 2", "1 # list", "9223372036854775808")
   expect parse_line("begin after {wrong}") fails :bad_generation
@@ -38,6 +60,7 @@ test "a generation is a whole number from 0" {
 test "a range is never guessed at" {
   wrong = each("58-40", "140-58", "40-", "-58", "0-5", "40 58", "1-2-3")
   expect parse_line("delete {wrong}") fails :bad_range
+  if wrong != "40 58" { expect parse_line("move {wrong} to 1") fails :bad_range }
 }
 
 test "a heading may have colons, digits and `#`, unless it looks like one of two slips" {

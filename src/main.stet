@@ -67,7 +67,7 @@ type Command =
   | delete(range: Text)  // delete every locator on some pages, such as 40-58, as one batch
   // read lines of `add HEADING: PAGE...` and `delete FIRST-LAST`, as one batch. Put them between
   // `begin` and `end` to have it refused if it's cut short. With `begin after N`, it's saved only
-  // if the index is at generation N
+  // if the index is at generation N, and may have lines of `move FIRST-LAST to PAGE`
   | apply
   | lookup(heading: Text)  // print a heading's pages in order
   | list(range: Text?)  // print the generation and every heading's pages, or just those in a range

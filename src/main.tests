@@ -140,7 +140,75 @@ test "a mistake, or being cut short, is reported before a wrong generation" with
   })
 }
 
-type FewEdits = List<Edit> where 1 <= it.size <= 4 and it.all(step => step is not :move(..))
+test "a whole reflow is listed, entered once, and followed by another" with scenarios {
+  with_index(() => {
+    entries = "begin after 0\nadd whales: 12 41 58 59 90\nadd krill: 45 60 400 401\n"
+      + "add Zooplankton: 39 61\nadd baleen: 40\nadd Whales: 59\nend\n"
+    expect run_command("book apply", input: entries) == printed("generation 1\n")
+    expect run_command("book list 40-58")
+      == printed("# generation 1\nadd baleen: 40\nadd krill: 45\nadd whales: 41 58\n")
+
+    growth = "begin after 1\nadd whales: 41 60\nmove 59-400 to 61\ndelete 40-58\nend\n"
+    expect run_command("book apply", input: growth) == printed("generation 2\n")
+    expect run_command("book apply", input: growth) == refused_at(2, after: 1)
+    expect run_command("book apply", input: "begin after 2\nmove 10-20 to 30\nmove 20 to 5\nend\n")
+      == refused("line 3: this move's range shares a page with an earlier move's")
+
+    swap = "begin after 2\nmove 12 to 39\nmove 39 to 12\nmove 61-63 to 60\ndelete 62\nend\n"
+    expect run_command("book apply", input: swap) == printed("generation 3\n")
+    expect run_command("book list") == printed(
+      "# generation 3\nadd krill: 401 402\nadd Whales: 60\nadd whales: 39 41 60 92\n"
+        + "add Zooplankton: 12 62\n"
+    )
+  })
+}
+
+test "a move needs `begin after`, and the first mistake is the one that's reported" with scenarios {
+  with_index(() => {
+    for opening in ["begin", "delete 9", "# begin after 0"] {
+      expect run_command("book apply", input: "{opening}\nmove 1 to 2\nend\n") == refused(
+        "line 2: a batch with a move has to open with `begin after N` and close with `end`, where "
+          + "N is the generation that `list` prints"
+      )
+    }
+
+    clash = "begin after 7\nmove 5-6 to 1\nmove 9 to 1\nmove 1-8 to 1\nmove 9 to 1\nadd whal"
+    expect run_command("book apply", input: clash)
+      == refused("line 4: this move's range shares a page with an earlier move's")
+    expect run_command("book move 1 to 2").exit_code == 2
+    expect run_command("book list") == printed("# generation 0\n")
+  })
+}
+
+test "a move that finds nothing, or goes nowhere, uses a generation" with scenarios {
+  with_index(() => {
+    expect run_command("book apply", input: "begin after 0\nmove 1-9 to 5\nend\n")
+      == printed("generation 1\n")
+    _ = run_command("book add whales 5")
+    expect run_command("book apply", input: "begin after 2\nmove 1-9 to 1\nend\n")
+      == printed("generation 3\n")
+    expect run_command("book list") == printed("# generation 3\nadd whales: 5\n")
+  })
+}
+
+test "a move that meets damage saves nothing" with scenarios {
+  with_index(() => {
+    _ = run_command("book add whales 41")
+    intact = read_file_bytes("book/segment-000001") else panic("the batch saves one")
+    var damaged = copy intact
+    damaged[0] ^= 1
+    write_file("book/segment-000001", damaged)
+
+    expect run_command("book apply", input: "begin after 1\nadd Ahab: 1\nmove 41 to 43\nend\n")
+      == failed(`the batch isn't confirmed: "book/segment-000001" is damaged`)
+    expect files_in_book() == ["manifest", "segment-000001"]
+
+    write_file("book/segment-000001", intact)
+    expect run_command("book list") == printed("# generation 1\nadd whales: 41\n")
+  })
+}
+
+type FewEdits = List<Edit> where 1 <= it.size <= 4
 
 // What stands before each line of a batch, and what ends the line.
 table Layout | before: Str       | ending: Str {
@@ -168,8 +236,12 @@ test "a batch with `begin` is saved whole or not at all, at whatever byte it's c
   edits: FewEdits,
   layout: Layout,
 ) with scenarios {
-  lines = edits.map(step => "{layout.before}{line_of(step)}{layout.ending}").join("")
-  whole = "{layout.before}begin{layout.ending}{lines}{layout.before}end"
+  lines = model.without_clashes(edits)
+    .map(step => "{layout.before}{line_of(step)}{layout.ending}")
+    .join("")
+  is_guarded = edits.any(step => step is :move(..))
+  opening = if is_guarded { "begin after 1" } else { "begin" }
+  whole = "{layout.before}{opening}{layout.ending}{lines}{layout.before}end"
   input = "{whole}{layout.ending}{layout.before}"
 
   with_index(() => {
@@ -182,15 +254,48 @@ test "a batch with `begin` is saved whole or not at all, at whatever byte it's c
       outcome = run_command("book apply", input: arrived)
 
       // Half a character is a mistake in its line, even in a comment after `end`.
-      if size >= whole.size and arrived.utf8() is not none {
+      if size < whole.size or arrived.utf8() is none {
+        expect outcome.exit_code == 2 and outcome.stdout == ""
+      } else if is_guarded and size > whole.size {
+        expect outcome == refused_at(2, after: 1)
+      } else {
         expected.apply(edits)
         expect outcome == printed("generation {expected.generation}\n")
-      } else {
-        expect outcome.exit_code == 2 and outcome.stdout == ""
       }
 
       if size >= whole.size - 1 { expect_lookups(expected) }
     }
+  })
+}
+
+type FewBatches = List<(FewEdits, Bool)> where it.size <= 10
+
+test "list and lookups agree with the model, through moves and merges" (batches: FewBatches)
+    with scenarios {
+  with_index(() => {
+    var expected = Model.new()
+    for (edits, then_merge) in batches {
+      lines = edits.map(step => "{line_of(step)}\n").join("")
+      outcome = run_command("book apply", input: "begin after {expected.generation}\n{lines}end\n")
+      if model.without_clashes(edits) == edits {
+        expected.apply(edits)
+        expect outcome == printed("generation {expected.generation}\n")
+      } else {
+        expect outcome.exit_code == 2 and outcome.stderr.contains("shares a page")
+      }
+
+      if then_merge { expect run_command("book merge") == CommandResult {} }
+
+      var listed = "# generation {expected.generation}\n"
+      for topic in [Topic.ahab, Topic.whales, Topic.baleen] {
+        numbers = expected.lookup(topic).map(page => " {page}").join("")
+        if numbers != "" { listed.add("add {topic.heading}:{numbers}\n") }
+      }
+
+      expect run_command("book list") == printed(listed)
+    }
+
+    expect_lookups(expected)
   })
 }
 
@@ -266,6 +371,8 @@ test "the command line takes a heading that a batch's line can't have" with scen
     expect run_command("book add 'Opus: 59 #1' 40") == printed("generation 1\n")
     expect run_command("book lookup 'Opus: 59 #1'") == printed("40\n")
     expect run_command("book list") == printed("# generation 1\nadd Opus: 59 #1: 40\n")
+    _ = run_command("book apply", input: "begin after 1\nmove 40 to 42\nend\n")
+    expect run_command("book lookup 'Opus: 59 #1'") == printed("42\n")
   })
 }
 
@@ -574,6 +681,10 @@ test "a heading that an earlier version saved with a no-break space is still fou
     expect run_command("book lookup baleines") == printed("7\n")
     expect run_command("book list")
       == printed("# generation 2\nadd baleines: 7\nadd baleines\u{a0}: 41\n")
+
+    _ = run_command("book apply", input: "begin after 2\nmove 1-50 to 3\nend\n")
+    expect run_command("book lookup 'baleines\u{a0}'") == printed("43\n")
+    expect run_command("book lookup baleines") == printed("9\n")
   })
 }
 
