@@ -740,27 +740,46 @@ test "whatever fails, a confirmed batch is kept and its generation isn't reused"
   })
 }
 
-test "whatever fails, a batch that's entered again is saved once, and then is safe" with scenarios {
+// This follows `fill_until_merge_is_near`. It moves a locator of the large segment, and the page of
+// one that was deleted there, and makes a merge due that leaves that segment out.
+const moving_reflow = "begin after 8\ndelete 51\nmove 10-54 to 12\nadd Ahab: 13\nend\n"
+const after_moving = "# generation 9\nadd Ahab: 13\nadd whales: 14 52 54 55 56\n"
+
+test "whatever fails, a move that's entered again is saved once, and then is safe" with scenarios {
   with_index(() => {
-    add_two_batches()
-    input = "begin after 2\n{reflow}end\n"
-    first = simulate(() => run_command("book apply", input: input))
-    second = run_command("book apply", input: input)
-    if second != refused_at(3, after: 2) {
-      expect first.stdout == "" and second == printed("generation 3\n")
+    fill_until_merge_is_near()
+    first = simulate(() => run_command("book apply", input: moving_reflow))
+    second = run_command("book apply", input: moving_reflow)
+    if second != refused_at(9, after: 8) {
+      expect first.stdout == "" and second == printed("generation 9\n")
     }
 
     power_loss()
-    expect run_command("book list") == printed("# generation 3\nadd Ahab: 13\nadd whales: 5 50\n")
+    expect run_command("book list 1-99") == printed(after_moving)
+    expect run_command("book merge") == CommandResult {}
+    expect run_command("book list 1-99") == printed(after_moving)
   })
 }
 
 test "a list that runs during a change shows one generation" with scenarios {
-  other = each("book delete 1-20", "book merge")
+  (other, is_first) = (each("book delete 1-20", "book merge"), each(true, false))
   with_index(() => {
     add_two_batches()
-    check_concurrent("book list", other, reads: lookups)
-    check_concurrent(other, "book list", reads: lookups)
+    if is_first {
+      check_concurrent("book list", other, reads: lookups)
+    } else {
+      check_concurrent(other, "book list", reads: lookups)
+    }
+  })
+}
+
+test "a move and another command at once act as if one ran after the other" with scenarios {
+  other = each("book add whales 6", "book merge", "book list", "book apply")
+  with_index(() => {
+    add_two_batches()
+    input = "begin after 2\nmove 1-20 to 3\nend\n"
+    reads: List<Text> = ["book list"]
+    check_concurrent("book apply", other, reads, first_input: input, second_input: input)
   })
 }
 
@@ -797,12 +816,11 @@ test "of runs that race with the same `begin after`, just one is saved" with sce
   with_index(() => {
     fill_until_merge_is_near()
     outcomes = simulate(only: [], () => {
-      tasks.map_index(3, _ => run_command("book apply", input: "begin after 8\n{reflow}end\n"))
+      tasks.map_index(3, _ => run_command("book apply", input: moving_reflow))
     })
 
     expect outcomes.sorted_by(outcome => outcome.exit_code)
       == [printed("generation 9\n"), refused_at(9, after: 8), refused_at(9, after: 8)]
-    expect run_command("book list 1-99")
-      == printed("# generation 9\nadd Ahab: 13\nadd whales: 50 52 53 54 55\n")
+    expect run_command("book list 1-99") == printed(after_moving)
   })
 }

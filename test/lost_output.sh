@@ -14,6 +14,7 @@ expect_exit_code 0 init
 expect_exit_code 3 add whales 41
 grep -q 'saved generation 1,' errors
 expect_exit_code 101 lookup whales
+expect_exit_code 101 list
 
 [ "$("$PROGRAM" book lookup whales)" = 41 ]
 [ "$("$PROGRAM" book add whales 42)" = 'generation 2' ]
