@@ -17,12 +17,17 @@ fn is_heading(text: Str) -> Bool {
 
 pub type Change = add(heading: Heading, pages: List<Page>) | delete(PageRange) | move(Move)
 
-pub fn has_moves(changes: [Change]) -> Bool { changes.any(change => change is :move(_)) }
+pub fn has_moves(changes: [Change]) -> Bool {
+  claim result == any change in changes { change is :move(_) }
 
-// With `after`, the batch is saved only if the index is then at that generation. A move needs
-// that, since it would move the locators again if it were entered twice.
+  changes.any(change => change is :move(_))
+}
+
+// With `after`, the batch is saved only if the index is then at that generation.
 pub data Batch { changes: List<Change>, after: Generation? = none }
-  where after is not none or not has_moves(changes)
+
+// A move without `after` would move the locators again if it were entered twice.
+pub spec fn Batch.is_safe_to_repeat(self) -> Bool { @after is not none or not has_moves(@changes) }
 
 pub spec fn adds(changes: [Change], heading: Text, page: Page) -> Bool {
   any change in changes {
@@ -40,4 +45,15 @@ pub spec fn moves_from(changes: [Change], page: Page) -> Bool {
 
 pub spec fn moves_to(changes: [Change], page: Page, landing: Page) -> Bool {
   any change in changes { change is :move(move) and move.takes(page, landing) }
+}
+
+// No page is in the ranges of two moves.
+pub spec fn has_no_clash(changes: [Change]) -> Bool {
+  every i in 0..changes.size {
+    every j in i + 1..changes.size {
+      if changes[i] is :move(earlier) and changes[j] is :move(later) {
+        not earlier.meets(later.from)
+      }
+    }
+  }
 }

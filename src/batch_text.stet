@@ -131,6 +131,9 @@ pub type Draft {
     :begun => @statements == [Statement.begin(@after)] + listed(@changes)
     :ended => @statements == [Statement.begin(@after)] + listed(@changes) + [Statement.end]
   }
+  claim @after is not none or not batch.has_moves(@changes)
+  claim every move: Move { @moving.has(move) == @changes.has(:move(move)) }
+  claim batch.has_no_clash(@changes)
 
 spec fn listed(changes: [Change]) -> [Statement] { changes.map(change => Statement.change(change)) }
 
@@ -178,6 +181,9 @@ pub fn Draft.add(edit self, take statement: Statement) {
 // Call this when the input has ended, and not at `end`, since a mistake may follow that.
 pub fn Draft.finish(take self) -> Batch {
   claim if succeeds { is_whole_batch(old @statements, result) }
+  claim if succeeds {
+    result.is_safe_to_repeat() and batch.has_no_clash(result.changes)
+  }
 
   // Input that stops anywhere between `begin` and `end` gives no changes to save.
   claim if (old @statements).any(statement => statement is :begin(_))

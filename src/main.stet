@@ -82,6 +82,8 @@ Options is cli.Cli { folder as "FOLDER", command as "COMMAND" }
 fn confirm(generation: Generation) { io.write_stdout("generation {generation}\n") }
 
 fn apply(folder: Path, entered: Batch) -> u8 {
+  proved require entered.is_safe_to_repeat()
+
   generation = store.apply(folder, entered) catch e {
     return match e {
       store.WrongGeneration(refusal) => io.report(4, "locators: {refusal}")

@@ -6,7 +6,7 @@
 // A move is kept as a deletion of its range, and the locators that it found there, on their new
 // pages. So lookups, merges and files know nothing of moves.
 import ./batch { Change }
-import ./moves { MoveSet }
+import ./moves { Move, MoveSet }
 import ./pages { Page, PageRange, PostingList, RangeSet }
 
 pub data Segment { postings: Map<Text, PostingList> = Map(), deleted: RangeSet = RangeSet.of([]) }
@@ -29,21 +29,50 @@ pub spec fn is_live(segments: [Segment], heading: Text, page: Page) -> Bool {
   }
 }
 
-// The segment has the batch's locators and deletions, and no others.
-pub spec fn Segment.is_of(self, changes: [Change]) -> Bool {
+// The segment holds the live locators of these segments, and no others.
+pub spec fn Segment.holds_live(self, segments: [Segment]) -> Bool {
+  every heading: Text {
+    every page: Page { @holds(heading, page) == is_live(segments, heading, page) }
+  }
+}
+
+// The batch moves one of these locators to the page `landing`, and doesn't delete it.
+pub spec fn arrives(changes: [Change], live: Segment, heading: Text, landing: Page) -> Bool {
+  any page: Page {
+    live.holds(heading, page)
+      and not batch.deletes(changes, page)
+      and batch.moves_to(changes, page, landing)
+  }
+}
+
+// The segment has the locators that the batch adds or moves, and no others. It deletes just the
+// pages that the batch deletes or moves from.
+pub spec fn Segment.is_of(self, changes: [Change], live: Segment) -> Bool {
   (every heading: Text {
-    every page: Page { @holds(heading, page) == batch.adds(changes, heading, page) }
-  }) and every page: Page { @deleted.covers(page) == batch.deletes(changes, page) }
+    every page: Page {
+      @holds(heading, page)
+        == (batch.adds(changes, heading, page) or arrives(changes, live, heading, page))
+    }
+  })
+    and every page: Page {
+      @deleted.covers(page) == (batch.deletes(changes, page) or batch.moves_from(changes, page))
+    }
 }
 
 // Where the moves take these pages, leaving out those that are deleted or not moved.
 fn landings(list: PostingList, moving: MoveSet, deleted: RangeSet) -> List<Page> {
+  claim every landing: Page {
+    result.has(landing) == any page in list.pages {
+      not deleted.covers(page) and any move: Move { moving.has(move) and move.takes(page, landing) }
+    }
+  }
+
   list.pages.filter_map(page => if deleted.has(page) { none } else { moving.landing(page) })
 }
 
 // `live` holds the index's locators from before the batch. Only moves need it.
 pub fn Segment.of(changes: [Change], live: Segment = Segment {}) -> Segment {
-  claim result.is_of(changes)
+  claim result.is_of(changes, live)
 
   var added = Map<Text, List<Page>>(), ranges = List<PageRange>()
   var moving = MoveSet.new(), vacated = List<PageRange>()
@@ -59,6 +88,12 @@ pub fn Segment.of(changes: [Change], live: Segment = Segment {}) -> Segment {
       pages.any_covers(ranges, page) == batch.deletes(changes[..at], page)
     }
 
+    invariant every page: Page {
+      pages.any_covers(vacated, page) == batch.moves_from(changes[..at], page)
+    }
+
+    invariant every move: Move { moving.has(move) == changes[..at].has(:move(move)) }
+
     match change {
       :add(heading, new_pages) => added.get_or_insert(heading, []).extend(new_pages)
       :delete(range) => ranges.push(range)
@@ -71,6 +106,14 @@ pub fn Segment.of(changes: [Change], live: Segment = Segment {}) -> Segment {
 
   deleted = RangeSet.of(ranges)
   for heading, list in live.postings {
+    invariant every done: Text {
+      every page: Page {
+        (added.get(done) is some(given) and given.has(page))
+          == (batch.adds(changes, done, page)
+            or (not _rest.has(done) and arrives(changes, live, done, page)))
+      }
+    }
+
     landed = landings(list, moving, deleted)
     if not landed.is_empty() { added.get_or_insert(heading, []).extend(landed) }
   }
@@ -111,21 +154,38 @@ pub proof fn a_batch_changes_only_what_it_names(
   before: [Segment],
   after: [Segment],
   changes: [Change],
+  live: Segment,
   heading: Text,
   page: Page,
 ) {
-  require after == before + [Segment.of(changes)]
+  require after == before + [Segment.of(changes, live)]
+  require if batch.has_moves(changes) { live.holds_live(before) }
 
   spec was_found = lookup(before, heading).pages.has(page)
   spec is_found = lookup(after, heading).pages.has(page)
+  spec is_cleared = batch.deletes(changes, page) or batch.moves_from(changes, page)
+  spec is_moved_here = any source in lookup(before, heading).pages {
+    not batch.deletes(changes, source) and batch.moves_to(changes, source, page)
+  }
 
   // A replacement survives the deletion that it was entered with, and all earlier ones.
   claim if batch.adds(changes, heading, page) { is_found }
 
-  // No stale locator is left on a reflowed page.
-  claim if batch.deletes(changes, page) and is_found { batch.adds(changes, heading, page) }
+  // No stale locator is left on a reflowed page, and no copy of one that was moved away.
+  claim if is_cleared and is_found { batch.adds(changes, heading, page) or is_moved_here }
 
-  // Nothing is lost from any other page, and nothing appears that wasn't entered.
-  claim if was_found and not batch.deletes(changes, page) { is_found }
-  claim if is_found { was_found or batch.adds(changes, heading, page) }
+  // Nothing is lost from any other page, and nothing appears that wasn't entered or moved there.
+  claim if was_found and not is_cleared { is_found }
+  claim if is_found {
+    was_found or batch.adds(changes, heading, page) or is_moved_here
+  }
+
+  // A move loses no locator, even on a page that the batch deletes or moves others from.
+  claim if was_found and not batch.deletes(changes, page) {
+    every change in changes {
+      if change is :move(move) and move.from.covers(page) {
+        lookup(after, heading).pages.has(move.to + (page - move.from.first))
+      }
+    }
+  }
 }

@@ -89,12 +89,34 @@ pub fn init(path: Path) {
 // Writes a batch as a new segment, and returns its generation once it's durable. After a failure,
 // the batch is there whole or not at all.
 pub fn apply(path: Path, entered: Batch) -> Generation {
+  proved require entered.is_safe_to_repeat()
+
   claim before save_manifest(_, next) {
     last recover returned current
       and last write_segment(_, _, written) returned file
       and has_saved(file, written)
-      and written.is_of(entered.changes)
+      and last Segment.of(_, live) returned made
+      and made == written
+      and written.is_of(entered.changes, live)
       and next == current.with_batch(file)
+  }
+
+  // Moves start from the live locators of the manifest in force, which are read before any write.
+  claim before Segment.of(_, live) {
+    last recover returned current
+      and if batch.has_moves(entered.changes) {
+        every segments: List<Segment> {
+          if are_stored(current.entries, segments) { live.holds_live(segments) }
+        }
+      }
+  }
+
+  claim before open_segment(_, _) { write_segment never called }
+  claim before write_segment(_, _, _) { met_no_damage() }
+
+  // A batch with `after` can only become the next generation, so it's saved once at most.
+  claim before save_manifest(_, next) {
+    if entered.after is some(expected) { next.generation() == expected + 1 }
   }
 
   claim save_manifest.calls.size <= 1
@@ -181,12 +203,37 @@ fn read_heading(folder: io.Folder, entry: Entry, heading: Text) -> Segment {
 pub data Snapshot { generation: Generation, live: Segment }
 
 pub fn snapshot(path: Path) -> Snapshot {
+  claim never uses files except [files.read, LockedFolder.to_read]
+  claim io.Folder.lock.calls.size <= 1
+  claim before open_segment(_, entry) {
+    last read_manifest returned current and current.entries.has(entry)
+  }
+
+  claim if succeeds { met_no_damage() }
+  claim if succeeds {
+    last read_manifest returned current
+      and result.generation == current.generation()
+      and every segments: List<Segment> {
+        if are_stored(current.entries, segments) { result.live.holds_live(segments) }
+      }
+  }
+
   locked = LockedFolder.to_read(path)
   current = read_manifest(locked.folder)
   Snapshot { generation: current.generation(), live: read_live(locked.folder, current.entries) }
 }
 
-fn read_live(folder: io.Folder, entries: [Entry]) -> Segment { read_merged(folder, entries, 0) }
+fn read_live(folder: io.Folder, entries: [Entry]) -> Segment {
+  claim never uses files except [files.read]
+  claim if succeeds { met_no_damage() }
+  claim every segments: List<Segment> {
+    if are_stored(entries, segments) {
+      fails io.Error or (succeeds and result.holds_live(segments))
+    }
+  }
+
+  read_merged(folder, entries, 0)
+}
 
 // Reads every byte of every segment in force, and returns the manifest if none is damaged.
 pub fn verify(path: Path) -> Manifest {
