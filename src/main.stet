@@ -158,13 +158,25 @@ fn print_pages(found: [Page]) {
   for page in found { Console.print("{page}") }
 }
 
+spec fn list_lines(generation: Generation, rows: [Row]) -> [u8] {
+  "# generation {generation}\n".bytes + rows.flat_map(row => row.line().bytes + "\n".bytes)
+}
+
 // Reads the whole index before it prints, so that damage can't leave half a list.
 fn print_list(folder: Path, range: PageRange) {
+  claim before Console.print(_) { store.snapshot returned _ }
+  claim if succeeds {
+    last store.snapshot(folder) returned found
+      and io.printed() == list_lines(found.generation, listing.rows(found.live, range))
+  }
+
   found = store.snapshot(folder)
   print_rows(found.generation, listing.rows(found.live, range))
 }
 
 fn print_rows(generation: Generation, rows: [Row]) {
+  claim io.printed() == list_lines(generation, rows)
+
   Console.print("# generation {generation}")
   for row in rows { Console.print(row.line()) }
 }

@@ -90,6 +90,14 @@ pub fn PostingList.without(self, deleted: RangeSet) -> PostingList {
   PostingList.of(@pages.filter(page => not deleted.has(page)))
 }
 
+pub fn PostingList.within(self, range: PageRange) -> PostingList {
+  claim every page: Page {
+    result.pages.has(page) == (@pages.has(page) and range.covers(page))
+  }
+
+  PostingList.of(@pages.filter(page => range.first <= page <= range.last))
+}
+
 // A set of pages has only one posting list.
 pub proof fn same_pages_same_list(a: PostingList, b: PostingList) {
   require every page: Page { a.pages.has(page) == b.pages.has(page) }
