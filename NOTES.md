@@ -27,6 +27,7 @@
 - A heading can't be blank, or have control characters or marks that change the direction of text.
   Spaces around it, including no-break and wide ones, are dropped in a batch's line, and refused on
   the command line. But a lookup still finds a heading that an earlier version saved with them.
+  `list` shows those spaces and a move keeps them, though entering the listed line drops them.
 - On the command line, a heading that begins with a hyphen needs `--` before it.
 - In the two slips that an `add` line is refused for, digits are 0 to 9, and spaces include no-break
   and wide ones. The command line's `add` and `lookup` don't look for those slips.

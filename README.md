@@ -144,16 +144,25 @@ force, oldest first, and a segment's deletions apply only to those before it. A 
 syncs its segment, and then replaces the manifest by an atomic rename. The manifest has its own
 checksum and each directory's, and a directory has each block's.
 
+A move reads the live locators under the lock, and is saved as a deletion of its range together with
+those locators on their new pages. So it takes room for a second copy of them until the next merge.
+
 A lookup reads the directory and one block of each segment. A batch or a merge is built in memory:
-merging 3 million locators took about 0.2 s and 90 MB. Start reading at src/segment.stet for the
-rules, and src/store.stet for the files.
+merging 3 million locators took about 0.2 s and 90 MB. `list` and a move read the whole index. With
+100,000 headings of 50 pages each, either took about half a second and under 200 MB, and up to 2 s
+and 500 MB when seven unmerged copies had piled up. Start reading at src/segment.stet for the rules,
+and src/store.stet for the files.
 
 ## What's proved
 For segments in memory:
 - A lookup gives exactly the pages that some segment has for the heading and no later one deletes,
   in rising order and once each.
 - A batch's locators survive its own deletions and all earlier ones. It removes every older locator
-  on the pages that it deletes, and changes nothing else.
+  on the pages that it deletes, and changes nothing else, apart from its moves.
+- A move puts each live locator in its range on its new page, unless the batch deletes the old one.
+  It leaves no copy behind, and brings nothing else there, such as a locator that was deleted.
+- A list's rows have exactly the locators in its range, with each heading once, in the order above,
+  and its pages rising. No row is empty.
 - Merging any run of neighboring segments changes no lookup, whatever batches come after it.
 - A merge is due at the oldest run of the newest eight or more segments whose first is no larger than
   the rest together, and never otherwise.
@@ -162,27 +171,35 @@ For a batch on standard input, once each line has been read as `begin`, `end` or
 - Changes are saved only if the input was read to its end, and no line was found to have a mistake.
 - They're exactly the changes of the lines that were collected, which had either no `begin` and no
   `end`, or one of each around all the changes. With `begin` and no `end`, the batch is refused.
+- The batch keeps the N of its `begin after N`. It's never saved with a move but no such N, or with
+  two moves whose ranges share a page.
 
 For the files:
 - **Format.** A segment's file reads back as it was written, whole or for one heading, unless a read
   fails. A manifest decodes to what was encoded.
 - **Batches.** A batch is confirmed only after two durable saves have succeeded: first a new file
-  that holds just that batch's locators and deletions, and then the manifest that was read, with that
-  file added. Its generation is above all the others there.
+  that holds just that batch's locators, deletions and moves, and then the manifest that was read,
+  with that file added. Its generation is above all the others there.
+- **Moves.** If the files are intact, a move starts from exactly the live locators of that manifest.
+- **Never twice.** A batch with `begin after N` can only be saved as generation N + 1, on top of a
+  manifest at generation N.
 - **Lookups.** A lookup opens only segments that the manifest names. If their files are intact, it
   prints the pages that the first rule above gives for all of them, oldest first.
+- **Lists.** `list` prints the generation of the manifest that it read. If that manifest's files are
+  intact, it then prints the rows for exactly the locators that lookups give there. How a row is
+  spelled as a line is only tested.
 - **Merges.** A merge reads only the segments that it replaces. It durably saves one new file, and
   then a manifest that names it in their place, with the older entries and the generation as they
   were. If the files that it read were intact, no lookup changes, whatever the older ones hold.
 - **Sweeps.** The sweep removes only files that are named like segments, and that aren't in the
   manifest that it has just saved. It never removes the manifest.
 - **Locks.** A manifest is saved only under the exclusive lock that the one before it was read under.
-  A lookup or `verify` does all its reading under one lock.
+  A lookup, `list` or `verify` does all its reading under one lock.
 - **Init.** `init` saves the manifest that it found. It saves an empty one only if the folder has no
   manifest and no segments.
-- **Damage.** A lookup or `verify` fails if it meets damage in a segment, and a merge then saves no
-  further manifest. A batch or a merge first checks the size and the directory's checksum of every
-  segment in force.
+- **Damage.** A lookup, `list` or `verify` fails if it meets damage in a segment. `list` then prints
+  nothing, a batch writes no segment, and a merge saves no further manifest. A batch or a merge first
+  checks the size and the directory's checksum of every segment in force.
 
 The compiler also checks that there's no other way to open the folder without its lock, to save or
 remove a file in it, or to read a segment's bytes without checking them. The one exception is the
@@ -193,14 +210,16 @@ library call that clears away the temporary files of killed saves.
   library's saves and locks, and the operating system. So no proof covers a crash, or joins a batch
   to a later lookup.
 - They say what a command does if it gets that far, and not that it will succeed.
-- Those for the files begin at the folder, heading and changes that the store is given.
+- Those for the files begin at the folder, heading, range and batch that they're given.
 
 ## What's only tested
 - That confirmed batches survive and others are all or nothing. The tests simulate kills, power cuts
   and disk faults at the file operations. test/kill.py also kills the real program at random, and
-  then before each system call of a batch and of a merge, and fails unless those kills met every stage
-  of the writing. That second part needs ptrace, and the script reports a skip without it.
-- That whole histories of batches, merges and power cuts agree with a plain model, that valid
+  then before each system call of a batch, a move and a merge, and fails unless those kills met every
+  stage of the writing. That second part needs ptrace, and the script reports a skip without it.
+- That a batch with `begin after N` is saved just once when it's entered again after any of those
+  faults, or by runs that overlap, and that a power cut doesn't undo what exit code 4 reported.
+- That whole histories of batches, moves, merges and power cuts agree with a plain model, that valid
   commands succeed, and that an index from the first version is still read.
 - That the lock makes overlapping runs take turns, that stray files don't get in a batch's way, and
   that a merge runs when it's due, takes every segment when asked to, and clears the leftovers.
