@@ -1,8 +1,15 @@
 # Notes
 
+## Open question
+- What if one batch removes a heading's page, and also adds that page or moves the heading onto it?
+  The request for `remove` says that the page is gone once the batch is confirmed. But SPEC.md's
+  deletions affect only older generations, and rules 2, 9 and 12 protect what's entered or moved there.
+  So for now a removal takes just the locator that was on that page before the batch, as `delete`
+  does, and the added or moved one survives.
+
 ## Rules that must always hold
-1. A lookup gives me the pages that I entered for that heading and haven't deleted since, each where
-   my moves have taken it, in rising order and once each.
+1. A lookup gives me the pages that I entered for that heading and haven't deleted or removed since,
+   each where my moves have taken it, in rising order and once each.
 2. Deleting a page range removes every locator on those pages from earlier batches, and nothing
    else. What I enter or move there with the deletion, or after it, survives.
 3. Merging never changes what a lookup says, and never brings back a deleted locator.
@@ -19,18 +26,20 @@
 10. A batch that opens with `begin after N` is saved once at most, however often it's entered, even if
     runs overlap.
 11. `list` shows exactly what lookups give at the generation that it prints.
+12. A removal takes away the locators that earlier batches gave its heading on its pages. It takes
+    nothing from any other heading, and nothing from its own heading's other pages.
 
 ## Other rules
-- A reflow deletes every heading's locators on its pages. There's no way to delete one locator alone.
 - A locator is one whole number from 1 up, so it can't be a front-matter page (xii) or a span (41–43).
 - Headings are compared byte for byte.
 - A heading can't be blank, or have control characters or marks that change the direction of text.
   Spaces around it, including no-break and wide ones, are dropped in a batch's line, and refused on
   the command line. But a lookup still finds a heading that an earlier version saved with them.
   `list` shows those spaces and a move keeps them, though entering the listed line drops them.
+  So `remove` can't name such a heading, and only `delete` takes its locators away.
 - On the command line, a heading that begins with a hyphen needs `--` before it.
-- In the two slips that an `add` line is refused for, digits are 0 to 9, and spaces include no-break
-  and wide ones. The command line's `add` and `lookup` don't look for those slips.
+- In the two slips that an `add` or `remove` line is refused for, digits are 0 to 9, and spaces include
+  no-break and wide ones. The command line's `add`, `remove` and `lookup` don't look for those slips.
 - A batch's lines end with LF or CR LF. Any other line break inside a line, such as a lone CR, is a
   mistake, even in a comment.
 - A range is written in full. `140-58` is refused, and isn't read as 140 to 158.
@@ -48,7 +57,8 @@
 - A mistake in a batch, or its being cut short, is reported before anything about the index. A missing
   or torn file, or a damaged directory, is reported before a wrong generation.
 - The generation that a refusal with exit code 4 names is on disk, so a power cut can't undo it.
-- `list` and a move read every block of the index, so damage anywhere stops them, whatever their pages.
+- `list`, a move and a removal read every block of the index, so damage anywhere stops them, whatever
+  their pages.
 - If a batch is cut short and a line has a mistake of its own, as the cut one may, the message gives
   that mistake and doesn't say "cut short".
 - Looking up an unknown heading prints nothing, and succeeds.
@@ -58,7 +68,8 @@
 - Nothing is added or merged while a segment in force is missing, cut short or has a damaged
   directory. Damage inside a block is reported by the first command that reads that block.
 - A damaged block gets no rescue, since that would give up confirmed locators. Only a backup mends it.
-  Until then batches are still confirmed, but every merge that includes that segment fails.
+  Until then batches that only add and delete are still confirmed, but every merge that includes that
+  segment fails.
 - A merge removes stray files that are named like segments, and the temporary files of saves that
   were killed. It leaves any other file in the folder alone.
 - After a batch, the newest eight or more segments are merged if the oldest of them is no larger than
