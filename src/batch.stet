@@ -15,12 +15,23 @@ fn is_heading(text: Str) -> Bool {
     and not text.chars.any(char => char.is_unsafe_to_print())
 }
 
-pub type Change = add(heading: Heading, pages: List<Page>) | delete(PageRange) | move(Move)
+pub type Change =
+  | add(heading: Heading, pages: List<Page>)
+  | remove(heading: Heading, pages: List<Page>)
+  | delete(PageRange)
+  | move(Move)
 
 pub fn has_moves(changes: [Change]) -> Bool {
   claim result == any change in changes { change is :move(_) }
 
   changes.any(change => change is :move(_))
+}
+
+// What's saved for these changes depends on the locators that the index already has.
+pub fn needs_live(changes: [Change]) -> Bool {
+  claim result == any change in changes { change is :move(_) | :remove(..) }
+
+  changes.any(change => change is :move(_) | :remove(..))
 }
 
 // With `after`, the batch is saved only if the index is then at that generation.
@@ -33,6 +44,17 @@ pub spec fn adds(changes: [Change], heading: Text, page: Page) -> Bool {
   any change in changes {
     change is :add(named, pages) and named == heading and pages.has(page)
   }
+}
+
+pub spec fn removes(changes: [Change], heading: Text, page: Page) -> Bool {
+  any change in changes {
+    change is :remove(named, pages) and named == heading and pages.has(page)
+  }
+}
+
+// Some heading's locator is removed from this page.
+pub spec fn thins(changes: [Change], page: Page) -> Bool {
+  any change in changes { change is :remove(_, pages) and pages.has(page) }
 }
 
 pub spec fn deletes(changes: [Change], page: Page) -> Bool {

@@ -4,7 +4,8 @@
 // segment's place in the list stands for its generation, and no locator has to carry one.
 //
 // A move is kept as a deletion of its range, and the locators that it found there, on their new
-// pages. So lookups, merges and files know nothing of moves.
+// pages. A removal is kept as a deletion of its pages, and the other locators that it found there.
+// So lookups, merges and files know nothing of either.
 import ./batch { Change }
 import ./moves { Move, MoveSet }
 import ./pages { Page, PageRange, PostingList, RangeSet }
@@ -36,46 +37,78 @@ pub spec fn Segment.holds_live(self, segments: [Segment]) -> Bool {
   }
 }
 
-// The batch moves one of these locators to the page `landing`, and doesn't delete it.
+// The batch moves one of these locators to the page `landing`, and doesn't delete or remove it.
 pub spec fn arrives(changes: [Change], live: Segment, heading: Text, landing: Page) -> Bool {
   any page: Page {
     live.holds(heading, page)
       and not batch.deletes(changes, page)
+      and not batch.removes(changes, heading, page)
       and batch.moves_to(changes, page, landing)
   }
 }
 
-// The segment has the locators that the batch adds or moves, and no others. It deletes just the
-// pages that the batch deletes or moves from.
+// This locator shares its page with a removal, and the batch leaves it where it is.
+pub spec fn stays(changes: [Change], live: Segment, heading: Text, page: Page) -> Bool {
+  live.holds(heading, page)
+    and batch.thins(changes, page)
+    and not batch.removes(changes, heading, page)
+    and not batch.deletes(changes, page)
+    and not batch.moves_from(changes, page)
+}
+
+// The segment has the locators that the batch adds, moves or leaves beside a removal, and no
+// others. It deletes just the pages that the batch deletes, moves from or removes from.
 pub spec fn Segment.is_of(self, changes: [Change], live: Segment) -> Bool {
   (every heading: Text {
     every page: Page {
       @holds(heading, page)
-        == (batch.adds(changes, heading, page) or arrives(changes, live, heading, page))
+        == (batch.adds(changes, heading, page)
+          or arrives(changes, live, heading, page)
+          or stays(changes, live, heading, page))
     }
   })
     and every page: Page {
-      @deleted.covers(page) == (batch.deletes(changes, page) or batch.moves_from(changes, page))
+      @deleted.covers(page)
+        == (batch.deletes(changes, page)
+          or batch.moves_from(changes, page)
+          or batch.thins(changes, page))
     }
 }
 
-// Where the moves take these pages, leaving out those that are deleted or not moved.
-fn landings(list: PostingList, moving: MoveSet, deleted: RangeSet) -> List<Page> {
+// The pages that have to be saved again for one heading: where the moves take its locators, and the
+// thinned pages where they stay. A locator that's deleted or removed gives neither.
+fn carried_over(
+  list: PostingList,
+  removed: Set<Page>,
+  moving: MoveSet,
+  deleted: RangeSet,
+  thinned: Set<Page>,
+) -> List<Page> {
   claim every landing: Page {
     result.has(landing) == any page in list.pages {
-      not deleted.covers(page) and any move: Move { moving.has(move) and move.takes(page, landing) }
+      not deleted.covers(page)
+        and not removed.has(page)
+        and ((any move: Move { moving.has(move) and move.takes(page, landing) })
+          or (landing == page
+            and thinned.has(page)
+            and every move: Move { not (moving.has(move) and move.from.covers(page)) }))
     }
   }
 
-  list.pages.filter_map(page => if deleted.has(page) { none } else { moving.landing(page) })
+  list.pages.filter_map(page => {
+    if deleted.has(page) or removed.has(page) { return none }
+    if moving.landing(page) is some(landing) { return landing }
+    if thinned.has(page) { page } else { none }
+  })
 }
 
-// `live` holds the index's locators from before the batch. Only moves need it.
+// `live` holds the index's locators from before the batch. Only moves and removals need it.
 pub fn Segment.of(changes: [Change], live: Segment = Segment {}) -> Segment {
   claim result.is_of(changes, live)
 
   var added = Map<Text, List<Page>>(), ranges = List<PageRange>()
   var moving = MoveSet.new(), vacated = List<PageRange>()
+  var removed = Map<Text, Set<Page>>(), thinned = Set<Page>()
   for at, change in changes {
     invariant every heading: Text {
       every page: Page {
@@ -93,9 +126,20 @@ pub fn Segment.of(changes: [Change], live: Segment = Segment {}) -> Segment {
     }
 
     invariant every move: Move { moving.has(move) == changes[..at].has(:move(move)) }
+    invariant every page: Page { thinned.has(page) == batch.thins(changes[..at], page) }
+    invariant every heading: Text {
+      every page: Page {
+        (removed.get(heading) is some(set) and set.has(page))
+          == batch.removes(changes[..at], heading, page)
+      }
+    }
 
     match change {
       :add(heading, new_pages) => added.get_or_insert(heading, []).extend(new_pages)
+      :remove(heading, old_pages) => {
+        removed.get_or_insert(heading, Set()).extend(old_pages)
+        thinned.extend(old_pages)
+      }
       :delete(range) => ranges.push(range)
       :move(move) => {
         if not moving.add(move) { panic("a batch's moves share no page") }
@@ -110,12 +154,13 @@ pub fn Segment.of(changes: [Change], live: Segment = Segment {}) -> Segment {
       every page: Page {
         (added.get(done) is some(given) and given.has(page))
           == (batch.adds(changes, done, page)
-            or (not _rest.has(done) and arrives(changes, live, done, page)))
+            or (not _rest.has(done)
+              and (arrives(changes, live, done, page) or stays(changes, live, done, page))))
       }
     }
 
-    landed = landings(list, moving, deleted)
-    if not landed.is_empty() { added.get_or_insert(heading, []).extend(landed) }
+    carried = carried_over(list, removed.get(heading) else Set(), moving, deleted, thinned)
+    if not carried.is_empty() { added.get_or_insert(heading, []).extend(carried) }
   }
 
   var postings = Map<Text, PostingList>()
@@ -130,7 +175,8 @@ pub fn Segment.of(changes: [Change], live: Segment = Segment {}) -> Segment {
     postings[heading] = PostingList.of(list)
   }
 
-  Segment { postings, deleted: RangeSet.of(ranges + vacated) }
+  rewritten = thinned.map(page => PageRange { first: page, last: page })
+  Segment { postings, deleted: RangeSet.of(ranges + vacated + rewritten) }
 }
 
 pub fn lookup(segments: [Segment], heading: Text) -> PostingList {
@@ -159,19 +205,22 @@ pub proof fn a_batch_changes_only_what_it_names(
   page: Page,
 ) {
   require after == before + [Segment.of(changes, live)]
-  require if batch.has_moves(changes) { live.holds_live(before) }
+  require if batch.needs_live(changes) { live.holds_live(before) }
 
   spec was_found = lookup(before, heading).pages.has(page)
   spec is_found = lookup(after, heading).pages.has(page)
-  spec is_cleared = batch.deletes(changes, page) or batch.moves_from(changes, page)
+  spec is_dropped = batch.deletes(changes, page) or batch.removes(changes, heading, page)
+  spec is_cleared = is_dropped or batch.moves_from(changes, page)
   spec is_moved_here = any source in lookup(before, heading).pages {
-    not batch.deletes(changes, source) and batch.moves_to(changes, source, page)
+    not batch.deletes(changes, source)
+      and not batch.removes(changes, heading, source)
+      and batch.moves_to(changes, source, page)
   }
 
-  // A replacement survives the deletion that it was entered with, and all earlier ones.
+  // A replacement survives the deletion or removal that it was entered with, and all earlier ones.
   claim if batch.adds(changes, heading, page) { is_found }
 
-  // No stale locator is left on a reflowed page, and no copy of one that was moved away.
+  // No deleted or removed locator is left, and no copy of one that was moved away.
   claim if is_cleared and is_found { batch.adds(changes, heading, page) or is_moved_here }
 
   // Nothing is lost from any other page, and nothing appears that wasn't entered or moved there.
@@ -180,8 +229,8 @@ pub proof fn a_batch_changes_only_what_it_names(
     was_found or batch.adds(changes, heading, page) or is_moved_here
   }
 
-  // A move loses no locator, even on a page that the batch deletes or moves others from.
-  claim if was_found and not batch.deletes(changes, page) {
+  // A move loses no locator, even on a page that the batch deletes, or takes others from.
+  claim if was_found and not is_dropped {
     every change in changes {
       if change is :move(move) and move.from.covers(page) {
         lookup(after, heading).pages.has(move.to + (page - move.from.first))

@@ -3,6 +3,7 @@ import ./model { Edit, Model, Topic }
 import ./moves { Move }
 
 fn whales(added: [Page]) -> Change { :add("whales", copy added) }
+fn no_whales(removed: [Page]) -> Change { :remove("whales", copy removed) }
 fn reflow(first: Page, last: Page) -> Change { :delete(PageRange { first, last }) }
 
 fn shift(first: Page, last: Page, to: Page) -> Change {
@@ -47,6 +48,27 @@ test "a deletion is in the old page numbers, and an addition is in the new" {
   expect whales_after([10, 11], [shift(10, 11, to: 20), reflow(11, 11)]) == [20]
   expect whales_after([10, 21], [shift(10, 11, to: 20), reflow(20, 21)]) == [20]
   expect whales_after([10], [shift(10, 11, to: 20), whales([11])]) == [11, 20]
+}
+
+test "a removal takes just the pages that it names, however often, and in any order" {
+  expect whales_after([12, 41, 90], [no_whales([77, 41, 41])]) == [12, 90]
+  expect whales_after([12, 41, 90], [no_whales([90]), no_whales([12, 90])]) == [41]
+  expect whales_after([1, Int.max_value()], [no_whales([Int.max_value(), 1])]).is_empty()
+}
+
+test "a removal neither takes nor spares another heading's locators on its pages" {
+  other = Change.remove(each("Whales", "whale", "whales, baleen"), [41, 42])
+  expect whales_after([12, 41], [other]) == [12, 41]
+  expect whales_after([12, 41], [other, no_whales([12])]) == [41]
+  expect whales_after([12, 41], [other, reflow(40, 58)]) == [12]
+  expect whales_after([12, 41], [other, shift(41, 41, to: 50)]) == [12, 50]
+}
+
+test "a removal is in the old page numbers, and spares what's added or moved there with it" {
+  expect whales_after([10, 11], [shift(10, 11, to: 20), no_whales([11])]) == [20]
+  expect whales_after([10, 21], [shift(10, 11, to: 20), no_whales([20, 21])]) == [20]
+  expect whales_after([10, 11], [shift(10, 11, to: 10), no_whales([11])]) == [10]
+  expect whales_after([10, 11], [no_whales([10, 11, 12]), whales([11, 12])]) == [11, 12]
 }
 
 test "lookups agree with the model" (batches: List<List<Edit>>) {

@@ -101,10 +101,11 @@ pub fn apply(path: Path, entered: Batch) -> Generation {
       and next == current.with_batch(file)
   }
 
-  // Moves start from the live locators of the manifest in force, which are read before any write.
+  // Moves and removals start from the live locators of the manifest in force, which are read before
+  // any write.
   claim before Segment.of(_, live) {
     last recover returned current
-      and if batch.has_moves(entered.changes) {
+      and if batch.needs_live(entered.changes) {
         every segments: List<Segment> {
           if are_stored(current.entries, segments) { live.holds_live(segments) }
         }
@@ -134,7 +135,7 @@ pub fn apply(path: Path, entered: Batch) -> Generation {
     fail WrongGeneration { expected, actual: current.generation() }
   }
 
-  live = if batch.has_moves(entered.changes) {
+  live = if batch.needs_live(entered.changes) {
     read_live(folder, current.entries)
   } else {
     Segment {}
