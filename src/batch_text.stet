@@ -5,6 +5,7 @@
 //     delete 40-58
 //     move 59-400 to 61
 //     add whales, baleen: 41 44
+//     remove krill: 12
 //     end
 //
 // With no move, `after N` may be left out. So may `begin` and `end` together, but then nothing
@@ -18,10 +19,11 @@ import ./pages { Page, PageRange }
 pub table Problem | message: LogLine {
   not_utf8        | "this isn't UTF-8"
   line_break      | "a line has to end with LF or CR LF, and have no other line break"
-  unknown_change  | "expected `add HEADING: PAGE...`, `delete FIRST-LAST` or `move FIRST-LAST to PAGE`"
+  unknown_change  | "expected `add HEADING: PAGE...`, `remove HEADING: PAGE...`, `delete FIRST-LAST` or `move FIRST-LAST to PAGE`"
   bad_heading     | "a heading can't be blank or have control characters"
   bad_pages       | "expected a colon and then page numbers from 1 up, with spaces between them"
   inline_comment  | "put a comment on a line of its own, or if the `#` is part of the heading, use the `add` command"
+  removal_comment | "put a comment on a line of its own, or if the `#` is part of the heading, use the `remove` command"
   colon_in_number | "the last colon is between two digits, so put a space after it, or if it's part of the heading, end the line with `: PAGE...`"
   bad_range       | "expected a page or a rising range of pages, such as 40-58"
   bad_move        | "expected `move FIRST-LAST to PAGE`, such as `move 59-400 to 61`"
@@ -82,15 +84,15 @@ fn is_between_digits(before: [u8], after: [u8]) -> Bool {
 }
 
 // The last colon ends the heading, so a heading may have colons and digits of its own.
-fn parse_addition(text: Str) -> Change {
+fn parse_locators(text: Str, on_comment: Problem) -> (Heading, List<Page>) {
   (name, some(numbers)) = text.cut_last(':') else fail Problem.bad_pages
-  if has_comment_after_pages(name) { fail Problem.inline_comment }
+  if has_comment_after_pages(name) { fail on_comment }
   if is_between_digits(name, numbers) { fail Problem.colon_in_number }
 
   heading = Heading.of(unicode.trim(name)) else fail Problem.bad_heading
-  added = numbers.words().map(word => parse_page(word) else fail Problem.bad_pages)
-  if added.is_empty() { fail Problem.bad_pages }
-  :add(heading, added)
+  named = numbers.words().map(word => parse_page(word) else fail Problem.bad_pages)
+  if named.is_empty() { fail Problem.bad_pages }
+  (heading, named)
 }
 
 fn is_line_break(char: Char) -> Bool { char is '\n'..='\r' | '\u{85}' | '\u{2028}' | '\u{2029}' }
@@ -107,7 +109,14 @@ pub fn parse_line(line: [u8]) -> Statement? {
     ("begin", none) => Statement.begin(none)
     ("begin", some(rest)) => Statement.begin(parse_after(rest))
     ("end", none) => Statement.end
-    ("add", some(rest)) => Statement.change(parse_addition(rest))
+    ("add", some(rest)) => {
+      (heading, added) = parse_locators(rest, on_comment: :inline_comment)
+      Statement.change(:add(heading, added))
+    }
+    ("remove", some(rest)) => {
+      (heading, removed) = parse_locators(rest, on_comment: :removal_comment)
+      Statement.change(:remove(heading, removed))
+    }
     ("delete", some(rest)) => {
       Statement.change(:delete(parse_range(rest.trim()) else fail Problem.bad_range))
     }

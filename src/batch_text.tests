@@ -1,9 +1,11 @@
 fn addition(heading: Heading, added: [Page]) -> Statement { :change(:add(heading, added)) }
+fn removal(heading: Heading, removed: [Page]) -> Statement { :change(:remove(heading, removed)) }
 fn deletion(first: Page, last: Page) -> Statement { :change(:delete(PageRange { first, last })) }
 
 test "each kind of line" {
   expect parse_line("add whales, baleen: 44 41") == addition("whales, baleen", [44, 41])
   expect parse_line("  add  2001: A Space Odyssey :9 ") == addition("2001: A Space Odyssey", [9])
+  expect parse_line(" remove  Genesis 1:3: 7 7\r") == removal("Genesis 1:3", [7, 7])
   expect parse_line("delete 40-58") == deletion(40, 58)
   expect parse_line("delete 40") == deletion(40, 40)
   expect parse_line(each("begin", " \tbegin ")) == Statement.begin(none)
@@ -17,7 +19,8 @@ test "each kind of line" {
 
 test "each kind of mistake" {
   expect parse_line([0xff]) fails :not_utf8
-  expect parse_line(each("remove 4", "add", "delete", "move")) fails :unknown_change
+  expect parse_line(each("erase 4", "add", "remove", "delete", "move")) fails :unknown_change
+  expect parse_line(each("remove 4", "remove whales")) fails :bad_pages
   expect parse_line(each("begin 4", "Begin", "end # done", "ending", "en")) fails :unknown_change
   expect parse_line(each("add : 4", "add a\tb: 4")) fails :bad_heading
   expect parse_line(each("add a\u{202e}b: 4", "add a\u{200f}b: 4")) fails :bad_heading
@@ -25,7 +28,7 @@ test "each kind of mistake" {
 
 test "a page is a whole number from 1 up" {
   wrong = each("", "0", "-4", "+4", "xii", "1,200", "41-43", "9223372036854775808")
-  expect parse_line("add whales: {wrong}") fails :bad_pages
+  expect parse_line("{each("add", "remove")} whales: {wrong}") fails :bad_pages
   expect parse_line("add whales 4") fails :bad_pages
 }
 
@@ -212,4 +215,27 @@ test "just the two kinds of slip are refused, and any other heading means what i
       expect parse_line(line) == addition(heading, [9])
     }
   }
+}
+
+fn expect_read_as_for_add(rest: Str) {
+  statement = parse_line("add {rest}") catch problem {
+    _ = parse_line("remove {rest}") catch found {
+      expect found == if problem is :inline_comment { Problem.removal_comment } else { problem }
+      return
+    }
+
+    panic("only `add` refused it")
+  }
+
+  some(:change(:add(heading, named))) = statement else panic("it's an `add` line")
+  expect parse_line("remove {rest}") == removal(heading, named)
+}
+
+test "a `remove` line is read just as an `add` line is" (name: Text, numbers: List<Int>) {
+  expect_read_as_for_add("{name}:{numbers.map(number => " {number}").join("")}")
+}
+
+test "a `remove` line is refused for just the slips that an `add` line is" {
+  gap = each("", " ")
+  for name in short_texts() { expect_read_as_for_add("{name}:{gap}9") }
 }

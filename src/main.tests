@@ -191,7 +191,31 @@ test "a move that finds nothing, or goes nowhere, uses a generation" with scenar
   })
 }
 
-test "a move that meets damage saves nothing" with scenarios {
+test "a removal needs no `begin`, and can be mixed with a reflow" with scenarios {
+  with_index(() => {
+    _ = run_command("book apply", input: "add whales: 12 41 43 60\nadd krill: 12 41 60\n")
+    expect run_command("book apply", input: "remove krill: 12") == printed("generation 2\n")
+
+    mixed = "begin after 2\nadd krill: 60\nmove 41 to 43\nremove whales: 43 60\n"
+      + "remove krill: 41 60\nend\n"
+    expect run_command("book apply", input: mixed) == printed("generation 3\n")
+    expect run_command("book list") == printed("# generation 3\nadd krill: 60\nadd whales: 12 43\n")
+  })
+}
+
+test "a comment after a removal's pages is refused, and points to the `remove` command"
+    with scenarios {
+  with_index(() => {
+    expect run_command("book apply", input: "delete 90\nremove whales: 41 # was: 40\n") == refused(
+      "line 2: put a comment on a line of its own, or if the `#` is part of the heading, use the "
+        + "`remove` command"
+    )
+    expect run_command("book list") == printed("# generation 0\n")
+  })
+}
+
+test "a move or a removal that meets damage saves nothing" with scenarios {
+  change = each("move 41 to 43", "remove krill: 41")
   with_index(() => {
     _ = run_command("book add whales 41")
     intact = read_file_bytes("book/segment-000001") else panic("the batch saves one")
@@ -199,7 +223,7 @@ test "a move that meets damage saves nothing" with scenarios {
     damaged[0] ^= 1
     write_file("book/segment-000001", damaged)
 
-    expect run_command("book apply", input: "begin after 1\nadd Ahab: 1\nmove 41 to 43\nend\n")
+    expect run_command("book apply", input: "begin after 1\nadd Ahab: 1\n{change}\nend\n")
       == failed(`the batch isn't confirmed: "book/segment-000001" is damaged`)
     expect files_in_book() == ["manifest", "segment-000001"]
 
@@ -220,6 +244,7 @@ table Layout | before: Str       | ending: Str {
 fn line_of(step: Edit) -> Text {
   match step {
     :add(topic, page) => "add {topic.heading}: {page}"
+    :remove(topic, a, b) => "remove {topic.heading}: {a} {b}"
     :delete(a, b) => "delete {min(a, b)}-{max(a, b)}"
     :move(a, b, to) => "move {min(a, b)}-{max(a, b)} to {to}"
   }
@@ -270,8 +295,9 @@ test "a batch with `begin` is saved whole or not at all, at whatever byte it's c
 
 type FewBatches = List<(FewEdits, Bool)> where it.size <= 10
 
-test "list and lookups agree with the model, through moves and merges" (batches: FewBatches)
-    with scenarios {
+test "list and lookups agree with the model, through moves, removals and merges" (
+  batches: FewBatches,
+) with scenarios {
   with_index(() => {
     var expected = Model.new()
     for (edits, then_merge) in batches {

@@ -14,6 +14,7 @@ pub type SmallPage = Int where 1 <= it <= 12
 
 pub type Edit =
   | add(Topic, SmallPage)
+  | remove(Topic, SmallPage, SmallPage)
   | delete(SmallPage, SmallPage)
   | move(SmallPage, SmallPage, to: SmallPage)
 
@@ -39,6 +40,7 @@ pub fn without_clashes(edits: [Edit]) -> List<Edit> {
 pub fn changes_of(edits: [Edit]) -> List<Change> {
   without_clashes(edits).map(step => match step {
     :add(topic, page) => Change.add(topic.heading, [page])
+    :remove(topic, a, b) => Change.remove(topic.heading, [a, b])
     :delete(a, b) => Change.delete(PageRange { first: min(a, b), last: max(a, b) })
     :move(a, b, to) =>
       Change.move(Move { from: PageRange { first: min(a, b), last: max(a, b) }, to })
@@ -56,7 +58,13 @@ pub fn Model.apply(edit self, edits: [Edit]) {
 }
 
 // What a batch does to a locator that was there before it.
-fn page_after(page: Page, edits: [Edit]) -> Page? {
+fn page_after(topic: Topic, page: Page, edits: [Edit]) -> Page? {
+  if edits.any(
+    step => step is :remove(named, a, b) and named == topic and (page == a or page == b)
+  ) {
+    return none
+  }
+
   if edits.any(step => step is :delete(a, b) and is_between(page, a, b)) { return none }
   for step in edits {
     if step is :move(a, b, to) and is_between(page, a, b) { return page - min(a, b) + to }
@@ -69,7 +77,7 @@ fn page_after(page: Page, edits: [Edit]) -> Page? {
 pub fn Model.lookup(self, topic: Topic) -> List<Page> {
   var found = List<Page>()
   for edits in @batches {
-    found = found.filter_map(page => page_after(page, edits))
+    found = found.filter_map(page => page_after(topic, page, edits))
     for step in edits {
       if step is :add(named, page) and named == topic { found.push(page) }
     }
