@@ -21,16 +21,17 @@ $ locators book lookup "whales, baleen"
 |-|-|
 | `init` | Makes an empty index, or keeps the one that's there |
 | `add HEADING PAGE...` | Adds locators, as one batch |
+| `remove HEADING PAGE...` | Deletes that heading's locators on those pages, as one batch |
 | `delete FIRST-LAST` | Deletes every heading's locators on those pages, or on one `PAGE`, as one batch |
-| `apply` | Reads one batch from standard input, as lines of `add HEADING: PAGE...`, `delete FIRST-LAST` and `move FIRST-LAST to PAGE`, which may stand between `begin` and `end`. It skips blank lines and those that begin with `#` |
+| `apply` | Reads one batch from standard input, as lines of `add HEADING: PAGE...`, `remove HEADING: PAGE...`, `delete FIRST-LAST` and `move FIRST-LAST to PAGE`, which may stand between `begin` and `end`. It skips blank lines and those that begin with `#` |
 | `lookup HEADING` | Prints the heading's pages in order, one on each line |
 | `list`, `list FIRST-LAST` | Prints `# generation N`, and then a line `add HEADING: PAGE...` for each heading that has locators. A range, or one `PAGE`, keeps just the locators on those pages |
 | `merge` | Merges all the segments into one. Smaller merges happen by themselves |
 | `verify` | Reads the whole index for damage, and lists its segments |
 
-A deletion removes only what earlier batches added, so the order of a batch's changes doesn't matter.
-The line `generation N` confirms that a batch is on disk. A batch that wasn't confirmed is there
-whole or not at all, and it's safe to enter it again before any other.
+A deletion or a removal takes only what earlier batches added, so the order of a batch's changes
+doesn't matter. The line `generation N` confirms that a batch is on disk. A batch that wasn't
+confirmed is there whole or not at all, and it's safe to enter it again before any other.
 
 A batch that opens with a line `begin` has to close with a line `end`, and is refused as cut short
 if its input stops before that. **A batch without `begin` ends where its input does,** so if the
@@ -39,11 +40,11 @@ program that feeds it dies, the part that arrived is confirmed.
 A batch may open with `begin after N` in place of `begin`. It's then saved only if the index is at
 generation N, so it's saved once at most, however often it's entered. A new index is at generation 0.
 
-In an `add` line, the last colon ends the heading, and there's no quoting. Two likely slips are
-refused:
+In an `add` or `remove` line, the last colon ends the heading, and there's no quoting. Two likely
+slips are refused:
 - A comment after the pages, as in `add whales: 41 # was: 40`. That's any heading with a colon, then
   only digits and spaces with at least one digit, and then `#`. Put a comment on a line of its own.
-  If the heading really is like that, enter it by the command line's `add`.
+  If the heading really is like that, use the command line's `add` or `remove`.
 - A last colon directly between two digits, as in `add Genesis 1:3`. Write `add Genesis 1:3: 7`, or
   put a space after the colon, as in `add Apollo 13: 41`.
 
@@ -60,6 +61,25 @@ can't take.
 The exit code is 1 if the index can't be read or written, 2 for a mistake in the command or the
 batch, 3 if a batch was saved but its confirmation couldn't be printed, 4 if the index isn't at the
 generation that `begin after` gave, and 101 if other output was lost.
+
+## Mending a mistake
+`locators book remove whales 41` takes page 41 from `whales`, and leaves every other locator alone. A
+`remove` line does the same in any batch, so this mends a spelling:
+
+```text
+begin
+remove Melvile, Herman: 3 41
+add Melville, Herman: 3 41
+end
+```
+
+- The heading and pages are read as for `add`. At least one page is needed, and there are no ranges.
+- It's no mistake to name a page twice, a page that the heading doesn't have, or an unknown heading.
+  The batch still uses a generation.
+- A heading that's left with no locators isn't listed. A removed page can be added again.
+- Like `delete`, it takes the locators that were on those pages **before the batch**. So it's in the
+  old page numbers, and a removed locator isn't moved. What the same batch adds or moves there
+  survives.
 
 ## A reflow from start to end
 The chapter on pages 40-58 has grown by two pages, and the book ended on page 400. List the chapter's
@@ -118,7 +138,7 @@ a batch that opens with `begin after N`.
 - A locator on a deleted page is deleted, even if a move covers it too. One that's moved onto a
   deleted page survives.
 - Each locator moves once at most, so two moves can swap chapters.
-- Locators that are already on the target pages stay, unless they're deleted or moved themselves.
+- Locators that are already on the target pages stay, unless they're deleted, removed or moved.
 - A move is a mistake if its range shares a page with an earlier move's in the batch, or if LAST would
   land beyond the largest page.
 
@@ -145,7 +165,9 @@ syncs its segment, and then replaces the manifest by an atomic rename. The manif
 checksum and each directory's, and a directory has each block's.
 
 A move reads the live locators under the lock, and is saved as a deletion of its range together with
-those locators on their new pages. So it takes room for a second copy of them until the next merge.
+those locators on their new pages. So it takes room for a second copy of them until the next merge. A
+removal is saved in the same way, as a deletion of its pages together with the locators that stay on
+them.
 
 A lookup reads the directory and one block of each segment. A batch or a merge is built in memory:
 merging 3 million locators took about 0.2 s and 90 MB. `list` and a move read the whole index. With

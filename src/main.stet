@@ -64,10 +64,12 @@ data Options { folder: cli.File, command: Command }
 type Command =
   | init  // make an empty index
   | add(heading: Heading, pages: SomePages)  // add locators, as one batch
+  | remove(heading: Heading, pages: SomePages)  // take locators from one heading, as one batch
   | delete(range: Text)  // delete every locator on some pages, such as 40-58, as one batch
-  // read lines of `add HEADING: PAGE...` and `delete FIRST-LAST`, as one batch. Put them between
-  // `begin` and `end` to have it refused if it's cut short. With `begin after N`, it's saved only
-  // if the index is at generation N, and may have lines of `move FIRST-LAST to PAGE`
+  // read lines of `add HEADING: PAGE...`, `remove HEADING: PAGE...` and `delete FIRST-LAST`, as one
+  // batch. Put them between `begin` and `end` to have it refused if it's cut short. With
+  // `begin after N`, it's saved only if the index is at generation N, and may have lines of
+  // `move FIRST-LAST to PAGE`
   | apply
   | lookup(heading: Text)  // print a heading's pages in order
   | list(range: Text?)  // print the generation and every heading's pages, or just those in a range
@@ -196,6 +198,8 @@ fn run(folder: Path, command: Command) -> u8 {
   match command {
     :init => store.init(folder)
     :add(heading, added) => return apply(folder, Batch { changes: [Change.add(heading, added)] })
+    :remove(heading, removed) =>
+      return apply(folder, Batch { changes: [Change.remove(heading, removed)] })
     :delete(range) => return delete(folder, range)
     :apply => return apply_input(folder)
     :lookup(heading) => return print_lookup(folder, heading)

@@ -191,6 +191,33 @@ test "a move that finds nothing, or goes nowhere, uses a generation" with scenar
   })
 }
 
+test "a mistaken page is taken from one heading, and a spelling is mended" with scenarios {
+  with_index(() => {
+    entries = "add whales: 12 41 90\nadd krill: 41 45\nadd Melvile, Herman: 3 41\n"
+      + "add Genesis 1:3: 7 41\n"
+    expect run_command("book apply", input: entries) == printed("generation 1\n")
+    expect run_command("book remove whales 77 41") == printed("generation 2\n")
+    expect run_command("book lookup whales") == printed("12\n90\n")
+
+    slip = run_command("book apply", input: "remove krill: 45\nremove Genesis 1:3\n")
+    expect slip.exit_code == 2 and slip.stdout == "" and slip.stderr.contains("line 2")
+
+    mend = "begin\nremove Melvile, Herman: 3 41\nadd Melville, Herman: 3 41\n"
+      + "remove Genesis 1:3: 7 7\nend\n"
+    expect run_command("book apply", input: mend) == printed("generation 3\n")
+    expect run_command("book apply", input: "remove Whales: 12\n") == printed("generation 4\n")
+    no_pages = run_command("book remove whales")
+    expect no_pages.exit_code == 2 and no_pages.stdout == ""
+    expect run_command("book list") == printed(
+      "# generation 4\nadd Genesis 1:3: 41\nadd krill: 41 45\nadd Melville, Herman: 3 41\n"
+        + "add whales: 12 90\n"
+    )
+
+    expect run_command("book add whales 41") == printed("generation 5\n")
+    expect run_command("book lookup whales") == printed("12\n41\n90\n")
+  })
+}
+
 test "a removal needs no `begin`, and can be mixed with a reflow" with scenarios {
   with_index(() => {
     _ = run_command("book apply", input: "add whales: 12 41 43 60\nadd krill: 12 41 60\n")
@@ -399,6 +426,8 @@ test "the command line takes a heading that a batch's line can't have" with scen
     expect run_command("book list") == printed("# generation 1\nadd Opus: 59 #1: 40\n")
     _ = run_command("book apply", input: "begin after 1\nmove 40 to 42\nend\n")
     expect run_command("book lookup 'Opus: 59 #1'") == printed("42\n")
+    expect run_command("book remove 'Opus: 59 #1' 42") == printed("generation 3\n")
+    expect run_command("book list") == printed("# generation 3\n")
   })
 }
 
@@ -457,12 +486,12 @@ test "init keeps an index that's already there" with scenarios {
 }
 
 test "a wrong command line saves nothing" with scenarios {
+  command = each("add", "remove")
   with_index(() => {
     for wrong in [
-      "add whales", "add whales 0", "add whales 3 x", "add '' 3", "add ' whales' 3",
-      "add 'whales ' 3",
+      "whales", "whales 0", "whales 3 x", "whales 3-4", "'' 3", "' whales' 3", "'whales ' 3",
     ] {
-      expect run_command("book {wrong}").exit_code == 2
+      expect run_command("book {command} {wrong}").exit_code == 2
     }
 
     expect run_command("book add whales 3") == printed("generation 1\n")
@@ -711,6 +740,9 @@ test "a heading that an earlier version saved with a no-break space is still fou
     _ = run_command("book apply", input: "begin after 2\nmove 1-50 to 3\nend\n")
     expect run_command("book lookup 'baleines\u{a0}'") == printed("43\n")
     expect run_command("book lookup baleines") == printed("9\n")
+
+    _ = run_command("book remove baleines 9 43")
+    expect run_command("book list") == printed("# generation 4\nadd baleines\u{a0}: 43\n")
   })
 }
 
