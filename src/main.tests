@@ -819,6 +819,45 @@ test "whatever fails, a move that's entered again is saved once, and then is saf
   })
 }
 
+// The merge that follows leaves out the large segment, which has page 12, and the deleted page 41.
+test "whatever fails, a removal is whole or absent, and takes and revives nothing else"
+    with scenarios {
+  with_index(() => {
+    fill_until_merge_is_near()
+    before = run_command("book list").stdout
+    after = before
+      .replace("generation 8", "generation 9")
+      .replace("add heading 7: 300\n", "")
+      .replace("whales: 12 50 51", "whales: 50")
+
+    removal = "remove whales: 12 51\nremove heading 7: 41 52 300\n"
+    outcome = simulate(() => run_command("book apply", input: removal))
+    power_loss()
+
+    found = run_command("book list")
+    if outcome.stdout != "" { expect outcome.stdout == "generation 9\n" }
+    if outcome.stdout != "" or found != printed(before) { expect found == printed(after) }
+    expect run_command("book merge") == CommandResult {}
+    expect run_command("book list") == found
+  })
+}
+
+// Each removal saves its page's other locators again, so it mustn't start from a stale read.
+test "removals and an addition that race on one page neither lose nor revive a locator"
+    with scenarios {
+  commands: List<Text> = ["remove whales 41", "remove krill 41", "add Ahab 41"]
+  with_index(() => {
+    _ = run_command("book apply", input: "add whales: 12 41\nadd krill: 41\nadd squid: 41\n")
+    outputs = simulate(only: [], () => {
+      tasks.map_index(3, i => run_command("book {commands[i]}").stdout)
+    })
+
+    expect outputs.sorted() == ["generation 2\n", "generation 3\n", "generation 4\n"]
+    expect run_command("book list")
+      == printed("# generation 4\nadd Ahab: 41\nadd squid: 41\nadd whales: 12\n")
+  })
+}
+
 test "a list that runs during a change shows one generation" with scenarios {
   (other, is_first) = (each("book delete 1-20", "book merge"), each(true, false))
   with_index(() => {

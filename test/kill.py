@@ -211,6 +211,12 @@ kill_at_each_call(
     whales_on(14, 52, 54, 55, 56),
     BATCH_STAGES,
 )
+kill_at_each_call(
+    "apply",
+    "remove whales: 12 51\nremove Ahab: 41 52\n",
+    whales_on(50, 52, 53, 54, 55),
+    BATCH_STAGES,
+)
 
 kill_at_each_call("merge", "", whales_on(12, *range(50, 56)), [
     "8 in force",
