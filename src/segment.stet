@@ -6,7 +6,7 @@
 // A move is kept as a deletion of its range, and the locators that it found there, on their new
 // pages. A removal is kept as a deletion of its pages, and the other locators that it found there.
 // So lookups, merges and files know nothing of either.
-import ./batch { Change }
+import ./batch { Change, Heading }
 import ./moves { Move, MoveSet }
 import ./pages { Page, PageRange, PostingList, RangeSet }
 
@@ -236,5 +236,31 @@ pub proof fn a_batch_changes_only_what_it_names(
         lookup(after, heading).pages.has(move.to + (page - move.from.first))
       }
     }
+  }
+}
+
+// Whatever else a batch does, one more removal in it can cost only the locators that it names.
+pub proof fn a_removal_harms_no_other_locator(
+  before: [Segment],
+  with_removal: [Segment],
+  without_removal: [Segment],
+  others: [Change],
+  live: Segment,
+  named: Heading,
+  removed: List<Page>,
+  heading: Text,
+  page: Page,
+) {
+  require live.holds_live(before)
+  require with_removal == before + [Segment.of(others + [Change.remove(named, removed)], live)]
+  require without_removal == before + [Segment.of(others, live)]
+
+  spec is_found = lookup(with_removal, heading).pages.has(page)
+  spec would_be_found = lookup(without_removal, heading).pages.has(page)
+
+  claim if is_found { would_be_found }
+  claim if would_be_found and not is_found {
+    heading == named
+      and any source in removed { source == page or batch.moves_to(others, source, page) }
   }
 }
