@@ -170,19 +170,24 @@ removal is saved in the same way, as a deletion of its pages together with the l
 them.
 
 A lookup reads the directory and one block of each segment. A batch or a merge is built in memory:
-merging 3 million locators took about 0.2 s and 90 MB. `list` and a move read the whole index. With
-100,000 headings of 50 pages each, either took about half a second and under 200 MB, and up to 2 s
-and 500 MB when seven unmerged copies had piled up. Start reading at src/segment.stet for the rules,
-and src/store.stet for the files.
+merging 3 million locators took about 0.2 s and 90 MB. `list`, a move and a removal read the whole
+index. With 100,000 headings of 50 pages each, any of them took about half a second and under 200 MB,
+and up to 2 s and 500 MB when seven unmerged copies had piled up. Removing a page from every heading
+takes little longer than removing one locator, so put many removals in one batch. Start reading at
+src/segment.stet for the rules, and src/store.stet for the files.
 
 ## What's proved
 For segments in memory:
 - A lookup gives exactly the pages that some segment has for the heading and no later one deletes,
   in rising order and once each.
-- A batch's locators survive its own deletions and all earlier ones. It removes every older locator
-  on the pages that it deletes, and changes nothing else, apart from its moves.
-- A move puts each live locator in its range on its new page, unless the batch deletes the old one.
-  It leaves no copy behind, and brings nothing else there, such as a locator that was deleted.
+- A batch's locators survive its own deletions and removals, and all earlier ones. It takes away every
+  older locator on the pages that it deletes, and changes nothing else, apart from its moves and
+  removals.
+- After a removal, its heading has none of those pages, unless the same batch adds or moves it there.
+  Whatever else the batch does, the removal takes no other heading's locator, takes none that was on
+  another page, and brings none back.
+- A move puts each live locator in its range on its new page, unless the batch deletes or removes the
+  old one. It leaves no copy behind, and brings nothing else there, such as a locator that was deleted.
 - A list's rows have exactly the locators in its range, with each heading once, in the order above,
   and its pages rising. No row is empty.
 - Merging any run of neighboring segments changes no lookup, whatever batches come after it.
@@ -200,9 +205,10 @@ For the files:
 - **Format.** A segment's file reads back as it was written, whole or for one heading, unless a read
   fails. A manifest decodes to what was encoded.
 - **Batches.** A batch is confirmed only after two durable saves have succeeded: first a new file
-  that holds just that batch's locators, deletions and moves, and then the manifest that was read,
-  with that file added. Its generation is above all the others there.
-- **Moves.** If the files are intact, a move starts from exactly the live locators of that manifest.
+  that holds just that batch's locators, deletions, moves and removals, and then the manifest that
+  was read, with that file added. Its generation is above all the others there.
+- **Moves and removals.** If the files are intact, they start from exactly the live locators of that
+  manifest.
 - **Never twice.** A batch with `begin after N` can only be saved as generation N + 1, on top of a
   manifest at generation N.
 - **Lookups.** A lookup opens only segments that the manifest names. If their files are intact, it
@@ -237,16 +243,17 @@ library call that clears away the temporary files of killed saves.
 ## What's only tested
 - That confirmed batches survive and others are all or nothing. The tests simulate kills, power cuts
   and disk faults at the file operations. test/kill.py also kills the real program at random, and
-  then before each system call of a batch, a move and a merge, and fails unless those kills met every
-  stage of the writing. That second part needs ptrace, and the script reports a skip without it.
+  then before each system call of a batch, a move, a removal and a merge, and fails unless those kills
+  met every stage of the writing. That second part needs ptrace, and the script reports a skip without
+  it.
 - That a batch with `begin after N` is saved just once when it's entered again after any of those
   faults, or by runs that overlap, and that a power cut doesn't undo what exit code 4 reported.
-- That whole histories of batches, moves, merges and power cuts agree with a plain model, that valid
-  commands succeed, and that an index from the first version is still read.
+- That whole histories of batches, moves, removals, merges and power cuts agree with a plain model,
+  that valid commands succeed, and that an index from the first version is still read.
 - That the lock makes overlapping runs take turns, that stray files don't get in a batch's way, and
   that a merge runs when it's due, takes every segment when asked to, and clears the leftovers.
-- How a command or a batch's line is read, including the two slips in an `add` line, and that every
-  line is collected. So it's a test that cuts batches off at every byte.
+- How a command or a batch's line is read, including the two slips in an `add` or `remove` line, and
+  that every line is collected. So it's a test that cuts batches off at every byte.
 - That a backup that's taken as above is whole, even while batches and merges run.
 - The messages and exit codes, and what `verify` prints.
 
