@@ -3,7 +3,7 @@
 ## Open question
 - What if one batch removes a heading's page, and also adds that page or moves the heading onto it?
   The request for `remove` says that the page is gone once the batch is confirmed. But SPEC.md's
-  deletions affect only older generations, and rules 2, 9 and 12 protect what's entered or moved there.
+  deletions affect only older generations, and rules 2 and 9 protect what's entered or moved there.
   So for now a removal takes just the locator that was on that page before the batch, as `delete`
   does, and the added or moved one survives.
 
