@@ -243,9 +243,9 @@ library call that clears away the temporary files of killed saves.
 ## What's only tested
 - That confirmed batches survive and others are all or nothing. The tests simulate kills, power cuts
   and disk faults at the file operations. test/kill.py also kills the real program at random, and
-  then before each system call of a batch, a move, a removal and a merge, and fails unless those kills
-  met every stage of the writing. That second part needs ptrace, and the script reports a skip without
-  it.
+  then before each system call of a batch, a move and a merge, and fails unless those kills met every
+  stage of the writing. That second part needs ptrace, and the script reports a skip without it.
+  test/kill_removal.py does that part for a removal.
 - That a batch with `begin after N` is saved just once when it's entered again after any of those
   faults, or by runs that overlap, and that a power cut doesn't undo what exit code 4 reported.
 - That whole histories of batches, moves, removals, merges and power cuts agree with a plain model,

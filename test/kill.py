@@ -183,9 +183,6 @@ def skip_unless_tracing_works():
         sys.exit(0)
 
 
-kill_at_random()
-skip_unless_tracing_works()
-
 BATCH_STAGES = [
     "8 in force",
     "8 in force, writing a segment",
@@ -202,29 +199,27 @@ BATCH_STAGES = [
     "2 in force, confirmed",
 ]
 
-kill_at_each_call(
-    "apply", "delete 12-51\nadd whales: 50\n", whales_on(50, 52, 53, 54, 55), BATCH_STAGES
-)
-kill_at_each_call(
-    "apply",
-    "begin after 8\ndelete 51\nmove 10-54 to 12\nend\n",
-    whales_on(14, 52, 54, 55, 56),
-    BATCH_STAGES,
-)
-kill_at_each_call(
-    "apply",
-    "remove whales: 12 51\nremove Ahab: 41 52\n",
-    whales_on(50, 52, 53, 54, 55),
-    BATCH_STAGES,
-)
+if __name__ == "__main__":
+    kill_at_random()
+    skip_unless_tracing_works()
 
-kill_at_each_call("merge", "", whales_on(12, *range(50, 56)), [
-    "8 in force",
-    "8 in force, writing a manifest",
-    "8 in force",
-    "8 in force, writing a segment",
-    "8 in force, a new one not named yet",
-    "8 in force, a new one not named yet, writing a manifest",
-    "1 in force, old ones not swept yet",
-    "1 in force",
-])
+    kill_at_each_call(
+        "apply", "delete 12-51\nadd whales: 50\n", whales_on(50, 52, 53, 54, 55), BATCH_STAGES
+    )
+    kill_at_each_call(
+        "apply",
+        "begin after 8\ndelete 51\nmove 10-54 to 12\nend\n",
+        whales_on(14, 52, 54, 55, 56),
+        BATCH_STAGES,
+    )
+
+    kill_at_each_call("merge", "", whales_on(12, *range(50, 56)), [
+        "8 in force",
+        "8 in force, writing a manifest",
+        "8 in force",
+        "8 in force, writing a segment",
+        "8 in force, a new one not named yet",
+        "8 in force, a new one not named yet, writing a manifest",
+        "1 in force, old ones not swept yet",
+        "1 in force",
+    ])
