@@ -177,68 +177,72 @@ takes little longer than removing one locator, so put many removals in one batch
 src/segment.stet for the rules, and src/store.stet for the files.
 
 ## What's proved
-For segments in memory:
-- A lookup gives exactly the pages that some segment has for the heading and no later one deletes,
+Each proof is about one command. **That a confirmed batch survives a crash is only tested.** See
+"Where the proofs stop", below.
+
+For the locators:
+- A lookup gives exactly the pages that some segment has for the heading and no later segment deletes,
   in rising order and once each.
-- A batch's locators survive its own deletions and removals, and all earlier ones. It takes away every
-  older locator on the pages that it deletes, and changes nothing else, apart from its moves and
-  removals.
+- What a batch adds survives its own deletions and removals, and all earlier ones.
+- A deletion takes away every older locator on its pages. A batch changes nothing but what it adds,
+  deletes, removes or moves.
 - After a removal, its heading has none of those pages, unless the same batch adds or moves it there.
   Whatever else the batch does, the removal takes no other heading's locator, takes none that was on
   another page, and brings none back.
-- A move puts each live locator in its range on its new page, unless the batch deletes or removes the
-  old one. It leaves no copy behind, and brings nothing else there, such as a locator that was deleted.
-- A list's rows have exactly the locators in its range, with each heading once, in the order above,
-  and its pages rising. No row is empty.
-- Merging any run of neighboring segments changes no lookup, whatever batches come after it.
-- A merge is due at the oldest run of the newest eight or more segments whose first is no larger than
-  the rest together, and never otherwise.
+- A move puts each locator in its range on its new page, unless the same batch deletes or removes it.
+  It leaves no copy behind, and brings nothing else there, such as a locator that was deleted.
+- A list has exactly the locators in its range. Each heading comes once, sorted by its bytes with A-Z
+  read as a-z, and with its pages rising. A heading with no locators in the range is left out.
+- Merging any neighboring segments changes no lookup, whatever batches come after it.
+- A merge is due just when some segment has at least seven newer ones, which together are at least as
+  large as it is. It then starts at the oldest such segment.
 
-For a batch on standard input, once each line has been read as `begin`, `end` or a change:
-- Changes are saved only if the input was read to its end, and no line was found to have a mistake.
-- They're exactly the changes of the lines that were collected, which had either no `begin` and no
-  `end`, or one of each around all the changes. With `begin` and no `end`, the batch is refused.
-- The batch keeps the N of its `begin after N`. It's never saved with a move but no such N, or with
-  two moves whose ranges share a page.
+For a batch on standard input, once its lines have been read as `begin`, `end` and changes:
+- Nothing is saved until the input has ended, or if a line was found to have a mistake.
+- All of those changes are saved together, and no others.
+- A batch has either no `begin` and no `end`, or one of each around all its changes. With `begin` and
+  no `end`, it's refused.
+- The N of `begin after N` is the one that the index is checked against. A batch is never saved with a
+  move but no such N, or with two moves whose ranges share a page.
 
 For the files:
-- **Format.** A segment's file reads back as it was written, whole or for one heading, unless a read
-  fails. A manifest decodes to what was encoded.
-- **Batches.** A batch is confirmed only after two durable saves have succeeded: first a new file
-  that holds just that batch's locators, deletions, moves and removals, and then the manifest that
-  was read, with that file added. Its generation is above all the others there.
-- **Moves and removals.** If the files are intact, they start from exactly the live locators of that
-  manifest.
+- **Format.** A segment reads back as it was written, whole or for one heading, unless a read fails. A
+  manifest decodes to what was encoded.
+- **Batches.** A batch is confirmed only after two saves to disk have succeeded: first a new segment
+  that makes just that batch's changes, and then the manifest with that segment added. Its generation
+  is above all the others there.
 - **Never twice.** A batch with `begin after N` can only be saved as generation N + 1, on top of a
   manifest at generation N.
-- **Lookups.** A lookup opens only segments that the manifest names. If their files are intact, it
-  prints the pages that the first rule above gives for all of them, oldest first.
-- **Lists.** `list` prints the generation of the manifest that it read. If that manifest's files are
-  intact, it then prints the rows for exactly the locators that lookups give there. How a row is
-  spelled as a line is only tested.
-- **Merges.** A merge reads only the segments that it replaces. It durably saves one new file, and
-  then a manifest that names it in their place, with the older entries and the generation as they
-  were. If the files that it read were intact, no lookup changes, whatever the older ones hold.
-- **Sweeps.** The sweep removes only files that are named like segments, and that aren't in the
-  manifest that it has just saved. It never removes the manifest.
-- **Locks.** A manifest is saved only under the exclusive lock that the one before it was read under.
-  A lookup, `list` or `verify` does all its reading under one lock.
-- **Init.** `init` saves the manifest that it found. It saves an empty one only if the folder has no
+- **Lookups.** A lookup opens only segments that the manifest names, and prints the pages that they
+  give by the first rule above.
+- **Moves, removals and lists.** They start from exactly the locators that lookups give. `list` prints
+  the generation of the manifest that it read, and then the list for that generation.
+- **Merges.** A merge saves one new segment to disk, and then a manifest that names it in place of the
+  merged ones. The older segments and the generation stay as they were, and no lookup changes.
+- **Clearing up.** A merge deletes only files that are named like segments, and that aren't in the
+  manifest that it has just saved. It never deletes the manifest.
+- **Locks.** A change holds the folder's exclusive lock from reading the manifest until it has saved
+  the next. A lookup, `list` or `verify` does all its reading under one lock.
+- **Init.** `init` keeps the manifest that it finds. It saves an empty one only if the folder has no
   manifest and no segments.
-- **Damage.** A lookup, `list` or `verify` fails if it meets damage in a segment. `list` then prints
-  nothing, a batch writes no segment, and a merge saves no further manifest. A batch or a merge first
-  checks the size and the directory's checksum of every segment in force.
+- **Damage.** If a segment fails a check, a lookup, `list` or `verify` fails. `list` then prints
+  nothing, a batch writes no segment, and a merge replaces none. A batch or a merge first checks the
+  size and the directory of every segment in force.
 
 The compiler also checks that there's no other way to open the folder without its lock, to save or
 remove a file in it, or to read a segment's bytes without checking them. The one exception is the
 library call that clears away the temporary files of killed saves.
 
 ### Where the proofs stop
-- Each is about one command. That the next command finds the files that this one saved is up to the
-  library's saves and locks, and the operating system. So no proof covers a crash, or joins a batch
-  to a later lookup.
-- They say what a command does if it gets that far, and not that it will succeed.
-- Those for the files begin at the folder, heading, range and batch that they're given.
+- No proof covers a crash, or joins a batch to a later lookup. That the next command finds the files
+  that this one saved is up to the library's saves and locks, and the operating system.
+- The rules for lookups, lists, moves, removals and merges assume that the files that they read are
+  intact.
+- A command checks only what it reads. **A lookup can succeed, and a batch that only adds and deletes
+  can be confirmed, while a block of the index is damaged.** Run `verify` to check it all.
+- The proofs say what a command does if it gets that far, and not that it will succeed.
+- They begin after the command line and each line of a batch have been read. That what you typed is
+  read as the right command, heading and pages is only tested.
 
 ## What's only tested
 - That confirmed batches survive and others are all or nothing. The tests simulate kills, power cuts
@@ -253,9 +257,9 @@ library call that clears away the temporary files of killed saves.
 - That the lock makes overlapping runs take turns, that stray files don't get in a batch's way, and
   that a merge runs when it's due, takes every segment when asked to, and clears the leftovers.
 - How a command or a batch's line is read, including the two slips in an `add` or `remove` line, and
-  that every line is collected. So it's a test that cuts batches off at every byte.
+  that no line is skipped. One test cuts batches off at every byte.
 - That a backup that's taken as above is whole, even while batches and merges run.
-- The messages and exit codes, and what `verify` prints.
+- The messages and exit codes, how a line of `list` is spelled, and what `verify` prints.
 
 Damage is checked at run time: whatever is read from the index has to match its CRC-32C. That this
 notices a flipped bit, a torn file or another segment's file is only tested. So is the refusal of
