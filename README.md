@@ -199,7 +199,7 @@ For the locators:
 
 For a batch on standard input, once its lines have been read as `begin`, `end` and changes:
 - Nothing is saved until the input has ended, or if a line was found to have a mistake.
-- All of those changes are saved together, and no others.
+- A batch that's saved has all of those changes, and no others.
 - A batch has either no `begin` and no `end`, or one of each around all its changes. With `begin` and
   no `end`, it's refused.
 - The N of `begin after N` is the one that the index is checked against. A batch is never saved with a
@@ -219,8 +219,8 @@ For the files:
   the generation of the manifest that it read, and then the list for that generation.
 - **Merges.** A merge saves one new segment to disk, and then a manifest that names it in place of the
   merged ones. The older segments and the generation stay as they were, and no lookup changes.
-- **Clearing up.** A merge deletes only files that are named like segments, and that aren't in the
-  manifest that it has just saved. It never deletes the manifest.
+- **Clearing up.** Apart from the temporary files of killed saves, a merge deletes only files that are
+  named like segments and aren't in the manifest that it has just saved. It never deletes the manifest.
 - **Locks.** A change holds the folder's exclusive lock from reading the manifest until it has saved
   the next. A lookup, `list` or `verify` does all its reading under one lock.
 - **Init.** `init` keeps the manifest that it finds. It saves an empty one only if the folder has no
