@@ -1,12 +1,5 @@
 # Notes
 
-## Open question
-- What if one batch removes a heading's page, and also adds that page or moves the heading onto it?
-  The request for `remove` says that the page is gone once the batch is confirmed. But SPEC.md's
-  deletions affect only older generations, and rules 2 and 9 protect what's entered or moved there.
-  So for now a removal takes just the locator that was on that page before the batch, as `delete`
-  does, and the added or moved one survives.
-
 ## Rules that must always hold
 1. A lookup gives me the pages that I entered for that heading and haven't deleted or removed since,
    each where my moves have taken it, in rising order and once each.
@@ -28,6 +21,7 @@
 11. `list` shows exactly what lookups give at the generation that it prints.
 12. A removal takes away the locators that earlier batches gave its heading on its pages. It takes
     nothing from any other heading, and nothing from its own heading's other pages.
+13. A removal takes only what was there before its batch. What that batch adds or moves there survives.
 
 ## Other rules
 - A locator is one whole number from 1 up, so it can't be a front-matter page (xii) or a span (41–43).
