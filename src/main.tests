@@ -637,6 +637,28 @@ test "verify lists the segments, and finds damage that a lookup doesn't meet" wi
   })
 }
 
+fn flip_bit(path: Str, at: Int) {
+  var contents = read_file_bytes(path) else panic("the index has this file")
+  contents[at] ^= 1
+  write_file(path, contents)
+}
+
+test "a damaged block stops a batch, after its own mistakes and before a wrong generation"
+    with scenarios {
+  with_index(() => {
+    _ = run_command("book add whales 12 41 90")
+    at = read_file_bytes("book/segment-000001")?.find_bytes("whales") else panic("it was saved")
+    flip_bit("book/segment-000001", at)
+
+    refusal = failed(`the batch isn't confirmed: "book/segment-000001" is damaged`)
+    expect run_command("book delete 1-100") == refusal
+    expect run_command("book add krill 1") == refusal
+    expect run_command("book apply", input: "begin after 7\ndelete 1\nend\n") == refusal
+    expect run_command("book apply", input: "begin after 7\ndelete 1\n") == refused(cut_short)
+    expect run_command("book lookup krill") == printed("")
+  })
+}
+
 table Harm      | file: Str        | contents: Str? | message: Str {
   torn_manifest | "manifest"       | "torn"         | `"book/manifest" is damaged`
   lost_manifest | "manifest"       | none           | `"book" has segments, but its manifest is missing`
