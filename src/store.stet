@@ -67,6 +67,11 @@ spec fn met_no_damage() -> Bool {
     and segment_file.read_block never failed
 }
 
+// Each of these segments has been read in full, and passed every check.
+spec fn are_verified(entries: [Entry]) -> Bool {
+  every entry in entries { read_segment(entry: entry) returned _ }
+}
+
 spec fn lists_live(found: PostingList, segments: [Segment], heading: Text) -> Bool {
   opaque
   every page: Page { found.pages.has(page) == is_live(segments, heading, page) }
@@ -114,6 +119,12 @@ pub fn apply(path: Path, entered: Batch) -> Generation {
 
   claim before open_segment(_, _) { write_segment never called }
   claim before write_segment(_, _, _) { met_no_damage() }
+
+  // Whatever is in the batch, nothing is written until the index has passed all of `verify`'s
+  // checks.
+  claim before write_segment(_, _, _) {
+    last recover returned current and are_verified(current.entries)
+  }
 
   // A batch with `after` can only become the next generation, so it's saved once at most.
   claim before save_manifest(_, next) {
@@ -241,9 +252,7 @@ pub fn verify(path: Path) -> Manifest {
   claim io.Folder.lock.calls.size <= 1
   claim if succeeds { met_no_damage() }
   claim if succeeds {
-    last read_manifest returned current
-      and current == result
-      and every entry in result.entries { read_segment(entry: entry) returned _ }
+    last read_manifest returned current and current == result and are_verified(result.entries)
   }
 
   locked = LockedFolder.to_read(path)

@@ -38,3 +38,35 @@ test "the store agrees with the model, through merges and power cuts" (steps: Li
     }
   }
 }
+
+test "wherever the index is damaged, any batch is refused for that file, and changes nothing" (
+  history: List<List<Edit>>,
+  edits: List<Edit>,
+  is_stale: Bool,
+  file_choice: u8,
+  byte_choice: u32,
+) {
+  init(book)
+
+  // This heading fills a block, so that the first segment has more than one.
+  _ = apply(book, Batch { changes: [:add("a".repeat(20_000), [1]), :add("b".repeat(20_000), [2])] })
+  for at, earlier in history {
+    _ = apply(book, Batch { changes: model.changes_of(earlier), after: at + 1 })
+  }
+
+  names = io.list_names(book)
+  name = "book/{names[Int(file_choice) % names.size]}"
+  var contents = copy Fs.files[name]
+  contents[Int(byte_choice) % contents.size] ^= 1
+  Fs.files[name] = contents
+  before = copy Fs.files
+
+  after = if is_stale { 0 } else { history.size + 1 }
+  expect verify(book) fails Damaged { .. }
+  _ = apply(book, Batch { changes: model.changes_of(edits), after }) catch Damaged(damaged) {
+    expect damaged.path == name and Fs.files == before
+    return
+  }
+
+  panic("the batch was saved")
+}
