@@ -22,6 +22,7 @@
 12. A removal takes away the locators that earlier batches gave its heading on its pages. It takes
     nothing from any other heading, and nothing from its own heading's other pages.
 13. A removal takes only what was there before its batch. What that batch adds or moves there survives.
+14. No batch is confirmed on an index that `verify` would have called damaged.
 
 ## Other rules
 - A locator is one whole number from 1 up, so it can't be a front-matter page (xii) or a span (41–43).
@@ -49,21 +50,19 @@
   locators. Their targets may overlap.
 - A move that finds no locators, or goes nowhere, is valid and uses a generation.
 - A mistake in a batch, or its being cut short, is reported before anything about the index. A missing
-  or torn file, or a damaged directory, is reported before a wrong generation.
+  or damaged file is reported before a wrong generation.
 - The generation that a refusal with exit code 4 names is on disk, so a power cut can't undo it.
-- `list`, a move and a removal read every block of the index, so damage anywhere stops them, whatever
-  their pages.
+- `list` and every batch read every block of the index, so damage anywhere stops them, whatever their
+  pages.
 - If a batch is cut short and a line has a mistake of its own, as the cut one may, the message gives
   that mistake and doesn't say "cut short".
 - Looking up an unknown heading prints nothing, and succeeds.
 - Only `init` makes an index, so a mistyped folder is an error and not an empty index.
 - There's one manifest, and no older one to fall back on, since that could lose a confirmed batch.
   If it's damaged, or missing while segments are there, every command refuses to go on.
-- Nothing is added or merged while a segment in force is missing, cut short or has a damaged
-  directory. Damage inside a block is reported by the first command that reads that block.
+- Nothing is merged while a segment in force is missing, cut short or has a damaged directory. A merge
+  or a lookup reports damage inside a block only if it reads that block.
 - A damaged block gets no rescue, since that would give up confirmed locators. Only a backup mends it.
-  Until then batches that only add and delete are still confirmed, but every merge that includes that
-  segment fails.
 - A merge removes stray files that are named like segments, and the temporary files of saves that
   were killed. It leaves any other file in the folder alone.
 - After a batch, the newest eight or more segments are merged if the oldest of them is no larger than

@@ -143,9 +143,11 @@ a batch that opens with `begin after N`.
   land beyond the largest page.
 
 ## Backups
-Only a backup mends a damaged index. A copy that's made while a batch or a merge is running may not
-match its own manifest. So copy the whole folder to a new place while holding its lock, which makes
-changes wait, and then verify the copy:
+Only a backup mends a damaged index. Until then every batch is refused with exit code 1, and the
+message names the damaged file. A lookup that doesn't meet the damage still answers.
+
+A copy that's made while a batch or a merge is running may not match its own manifest. So copy the
+whole folder to a new place while holding its lock, which makes changes wait, and then verify the copy:
 
 ```sh
 mkdir backup && flock -s book cp -Rp book/. backup && locators backup verify
@@ -226,8 +228,9 @@ For the files:
 - **Init.** `init` keeps the manifest that it finds. It saves an empty one only if the folder has no
   manifest and no segments.
 - **Damage.** If a segment fails a check, a lookup, `list` or `verify` fails. `list` then prints
-  nothing, a batch writes no segment, and a merge replaces none. A batch or a merge first checks the
-  size and the directory of every segment in force.
+  nothing, a batch writes no segment, and a merge replaces none. A batch is written only after every
+  segment in force has passed all the checks that `verify` makes. A merge first checks the size and the
+  directory of each.
 
 The compiler also checks that there's no other way to open the folder without its lock, to save or
 remove a file in it, or to read a segment's bytes without checking them. The one exception is the
@@ -238,8 +241,8 @@ library call that clears away the temporary files of killed saves.
   that this one saved is up to the library's saves and locks, and the operating system.
 - The rules for lookups, lists, moves, removals and merges assume that the files that they read are
   intact.
-- A command checks only what it reads. **A lookup can succeed, and a batch that only adds and deletes
-  can be confirmed, while a block of the index is damaged.** Run `verify` to check it all.
+- A command checks only what it reads. **A lookup or a merge can succeed while a block that it doesn't
+  need is damaged.** Run `verify` to check it all.
 - The proofs say what a command does if it gets that far, and not that it will succeed.
 - They begin after the command line and each line of a batch have been read. That what you typed is
   read as the right command, heading and pages is only tested.

@@ -605,12 +605,15 @@ test "small segments are merged unasked, and their deletions stay in force" with
 test "a batch stays confirmed if the merge after it fails" with scenarios {
   with_index(() => {
     fill_until_merge_is_near()
-    var contents = read_file_bytes("book/segment-000003") else panic("the third batch saves one")
-    contents[0] ^= 1
-    write_file("book/segment-000003", contents)
 
-    warning = `locators: the batch is saved, but merging failed: "book/segment-000003" is damaged`
-    expect run_command("book add Ahab 1")
+    // There's room for a batch that's as large as the first, but not for the two in one file.
+    first = read_file_bytes("book/segment-000001") else panic("the first batch saves one")
+    main_host().edit_disk(disk => { disk.max_file_size = first.size * 3 / 2 })
+    others = List.filled_by(200, i => "add subject {i}: 300\n").join("")
+
+    warning =
+      `locators: the batch is saved, but merging failed: "book/segment-000010": it's too large`
+    expect run_command("book apply", input: "add Ahab: 1\n{others}")
       == CommandResult { stdout: "generation 9\n", stderr: "{warning}\n" }
     expect run_command("book lookup Ahab") == printed("1\n")
   })

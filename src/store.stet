@@ -139,17 +139,20 @@ pub fn apply(path: Path, entered: Batch) -> Generation {
   locked = LockedFolder.to_edit(path)
   folder = locked.folder
   current = recover(folder)
+
+  // Either way reads every block, since a batch on a damaged index would be lost in the restore.
+  live = if batch.needs_live(entered.changes) {
+    read_live(folder, current.entries)
+  } else {
+    verify_segments(folder, current.entries)
+    Segment {}
+  }
+
   if entered.after is some(expected) and expected != current.generation() {
     // The refusal may tell the indexer that an earlier run saved this batch, and that run may have
     // died before its manifest was durable.
     folder.sync()
     fail WrongGeneration { expected, actual: current.generation() }
-  }
-
-  live = if batch.needs_live(entered.changes) {
-    read_live(folder, current.entries)
-  } else {
-    Segment {}
   }
 
   next = current.with_batch(write_segment(folder, current, Segment.of(entered.changes, live)))
@@ -238,6 +241,7 @@ pub fn snapshot(path: Path) -> Snapshot {
 fn read_live(folder: io.Folder, entries: [Entry]) -> Segment {
   claim never uses files except [files.read]
   claim if succeeds { met_no_damage() }
+  claim if succeeds { are_verified(entries) }
   claim every segments: List<Segment> {
     if are_stored(entries, segments) {
       fails io.Error or (succeeds and result.holds_live(segments))
@@ -258,8 +262,15 @@ pub fn verify(path: Path) -> Manifest {
   locked = LockedFolder.to_read(path)
   folder = locked.folder
   current = read_manifest(folder)
-  for entry in current.entries { _ = read_segment(folder, entry) }
+  verify_segments(folder, current.entries)
   current
+}
+
+fn verify_segments(folder: io.Folder, entries: [Entry]) {
+  claim if succeeds { met_no_damage() }
+  claim if succeeds { are_verified(entries) }
+
+  for entry in entries { _ = read_segment(folder, entry) }
 }
 
 // Merges all the segments into one, and removes the files that are no longer needed.
