@@ -320,6 +320,36 @@ test "a batch with `begin` is saved whole or not at all, at whatever byte it's c
   })
 }
 
+// A terminal counts every byte, even those that a batch ignores.
+test "a line of any kind is refused just if it's long enough for a terminal to have cut it"
+    with scenarios {
+  (above, start, below) = each(
+    ("", "add Ægir: 7", "\n"),
+    ("", "\u{feff}add Ægir: 7", "\n"),
+    ("", "begin", "\nadd Ægir: 7\nend\n"),
+    ("add Ægir: 7\n", "remove krill: 7", "\n"),
+    ("add Ægir: 7\n", "# Chapter 3", "\n"),
+    ("add Ægir: 7\n", "", "\n"),
+    ("begin\nadd Ægir: 7\n", "end", ""),
+  )
+  (size, has_terminal) = (each(4094, 4095, 4096, 70_000), each(true, false))
+  input = "{above}{start}{" ".repeat(size - start.size)}{below}"
+
+  with_index(() => {
+    outcome = run_command("book apply", input: input, has_terminal: has_terminal)
+    if has_terminal and size >= 4095 {
+      expect outcome == refused(
+        "line {above.count("\n") + 1}: a terminal may cut a line of 4,095 bytes or more, so put "
+          + "the batch in a file, and use `apply < FILE`"
+      )
+      expect run_command("book list") == printed("# generation 0\n")
+    } else {
+      expect outcome == printed("generation 1\n")
+      expect run_command("book list") == printed("# generation 1\nadd Ægir: 7\n")
+    }
+  })
+}
+
 type FewBatches = List<(FewEdits, Bool)> where it.size <= 10
 
 test "list and lookups agree with the model, through moves, removals and merges" (
