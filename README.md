@@ -37,6 +37,10 @@ A batch that opens with a line `begin` has to close with a line `end`, and is re
 if its input stops before that. **A batch without `begin` ends where its input does,** so if the
 program that feeds it dies, the part that arrived is confirmed.
 
+A terminal silently cuts a long line. So when standard input is a terminal, **any line of 4,095 bytes
+or more is a mistake,** not counting its ending. Put such a batch in a file. Files and pipes have no
+such limit.
+
 A batch may open with `begin after N` in place of `begin`. It's then saved only if the index is at
 generation N, so it's saved once at most, however often it's entered. A new index is at generation 0.
 

@@ -17,6 +17,7 @@ import ./moves { Move, MoveSet }
 import ./pages { Page, PageRange }
 
 pub table Problem | message: LogLine {
+  may_be_cut      | "a terminal may cut a line of 4,095 bytes or more, so put the batch in a file, and use `apply < FILE`"
   not_utf8        | "this isn't UTF-8"
   line_break      | "a line has to end with LF or CR LF, and have no other line break"
   unknown_change  | "expected `add HEADING: PAGE...`, `remove HEADING: PAGE...`, `delete FIRST-LAST` or `move FIRST-LAST to PAGE`"
@@ -93,6 +94,13 @@ fn parse_locators(text: Str, on_comment: Problem) -> (Heading, List<Page>) {
   named = numbers.words().map(word => parse_page(word) else fail Problem.bad_pages)
   if named.is_empty() { fail Problem.bad_pages }
   (heading, named)
+}
+
+// A terminal silently drops what's past this many bytes of a line, and keeps the line's ending.
+const terminal_line_bytes = 4095
+
+pub fn check_terminal_line(line: [u8]) {
+  if line.size >= terminal_line_bytes { fail Problem.may_be_cut }
 }
 
 fn is_line_break(char: Char) -> Bool { char is '\n'..='\r' | '\u{85}' | '\u{2028}' | '\u{2029}' }

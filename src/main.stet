@@ -2,6 +2,8 @@
 import cli
 import file_changes
 import io
+import streams
+import system
 import ./batch { Batch, Change, Heading }
 import ./batch_text
 import ./listing { Row }
@@ -114,20 +116,40 @@ fn delete(folder: Path, range: Str) -> u8 {
   apply(folder, Batch { changes: [Change.delete(deleted)] })
 }
 
+// Like `io.each_stdin_line`, but keeps a byte-order mark, which counts toward a terminal's limit.
+fn each_raw_line<E>(handle: fn([u8]) fails E) {
+  claim if succeeds {
+    last io.read_stdin_chunk returned none and io.read_stdin_chunk never failed
+  }
+
+  var lines = streams.LineReader.new(system.no_limit)
+  loop {
+    chunk = io.read_stdin_chunk()
+    has_ended = chunk is none
+    var unread: List<u8> = chunk else []
+    while lines.next_from_buffer(edit unread, has_ended) { handle(lines.line()) }
+    if has_ended { return }
+  }
+}
+
 // Reads the whole batch before it saves any of it, or keeps other runs waiting.
 fn apply_input(folder: Path) -> u8 {
   // Only a finished draft is saved, and only if every line was read without a mistake.
   claim before store.apply(_, saved) {
-    io.each_stdin_line returned _
+    each_raw_line returned _
+      and batch_text.check_terminal_line never failed
       and batch_text.parse_line never failed
       and batch_text.Draft.add never failed
       and last batch_text.Draft.finish returned finished
       and finished == saved
   }
 
+  is_from_terminal = Terminal.is_terminal(:input)
   var draft = batch_text.Draft.new(), line_number = 0
-  io.each_stdin_line(line => {
+  each_raw_line(raw => {
     line_number += 1
+    if is_from_terminal { batch_text.check_terminal_line(raw) }
+    line = if line_number == 1 { raw.strip_prefix("\u{feff}") else raw } else { raw }
     if batch_text.parse_line(line) is some(statement) { draft.add(statement) }
   }) catch batch_text.Problem(problem) {
     return io.report(2, "locators: line {line_number}: {problem.message}")
