@@ -1,10 +1,11 @@
 // These tests run the real command on a simulated machine.
 import codec
+import file_details
 import tasks
 import ./model { Edit, Model, Topic }
 import server/scenarios {
   CommandResult, check_all_or_nothing, check_concurrent, power_loss, main_host, read_file_bytes,
-  remove_file, run_command, write_file,
+  remove_file, run_command, start_command, write_file,
 }
 
 fn with_index(scene: fn()) {
@@ -974,5 +975,74 @@ test "of runs that race with the same `begin after`, just one is saved" with sce
     expect outcomes.sorted_by(outcome => outcome.exit_code)
       == [printed("generation 9\n"), refused_at(9, after: 8), refused_at(9, after: 8)]
     expect run_command("book list 1-99") == printed(after_moving)
+  })
+}
+
+// What may happen to the folder `book`, and to `link`, which leads to it.
+table Upheaval     | keeps_book: Bool | keeps_link: Bool {
+  moved_and_back   | true             | true
+  moved            | false            | false
+  swapped          | false            | false
+  swapped_for_file | false            | false
+  moved_and_linked | true             | true
+  link_removed     | true             | false
+  link_redirected  | true             | false
+}
+
+fn Upheaval.happen(self) {
+  if self is :link_removed | :link_redirected {
+    io.remove("link")
+  } else {
+    io.rename("book", "aside")
+  }
+
+  match self {
+    :moved | :link_removed => {}
+    :moved_and_back => io.rename("aside", "book")
+    :swapped => io.rename("other", "book")
+    :swapped_for_file => io.save("book", "")
+    :moved_and_linked => file_details.make_symlink("aside", "book")
+    :link_redirected => file_details.make_symlink("other", "link")
+  }
+}
+
+fn on_host<T: Owned>(action: fn() -> T fails io.Error) -> T {
+  main_host().run_function(() => action() catch e { panic("{e}") })
+}
+
+fn all_files() -> Map<Text, List<u8>> { main_host().edit_disk(disk => copy disk.files) }
+
+test "a change that has waited goes ahead just if its name still leads to the same folder"
+    with scenarios {
+  (upheaval, name) = (each(Upheaval.all), each("book", "link"))
+  (command, output, listed) = each(
+    ("add krill 45", "generation 3\n", "# generation 3\nadd krill: 45\nadd whales: 5 12\n"),
+    ("remove whales 5", "generation 3\n", "# generation 3\nadd whales: 12\n"),
+    ("merge", "", "# generation 2\nadd whales: 5 12\n"),
+    ("init", "", "# generation 2\nadd whales: 5 12\n"),
+  )
+
+  with_index(() => {
+    add_two_batches()
+    _ = run_command("other init")
+    on_host(() => file_details.make_symlink("book", "link"))
+
+    backup_lock = on_host(() => io.lock("book/", shared: true))
+    waiting = start_command("{name} {command}")
+    scenarios.wait(1s)
+    expect waiting.exit_code() is none
+    on_host(() => upheaval.happen())
+    before = all_files()
+    _ = take backup_lock
+
+    exit_code = waiting.wait_for_exit(5s)
+    is_kept = if name == "book" { upheaval.keeps_book } else { upheaval.keeps_link }
+    if is_kept {
+      expect exit_code == 0 and waiting.stdout() == output
+      expect run_command("{name} list") == printed(listed)
+    } else {
+      expect exit_code == 1 and waiting.stdout() == ""
+      expect all_files() == before
+    }
   })
 }
