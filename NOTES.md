@@ -73,4 +73,7 @@
   folder.
 - A command waits while another is changing the same index, and a change also waits for readers.
   A waiting batch doesn't go ahead of new readers, so it waits for as long as they keep overlapping.
+- Like a batch, `merge` and `init` are refused if their folder's name leads elsewhere once they have the
+  lock. A lookup, `list` or `verify` answers from the folder that it opened. A folder that's replaced
+  after the wait isn't noticed.
 - An index that an earlier version wrote stays readable.

@@ -163,6 +163,9 @@ passed `verify`, since a copy of a damaged index is damaged too.
 To restore, move the damaged folder aside while no command is running, and put a copy of the whole
 backup in its place. Then enter again, in order, the batches that came after the backup.
 
+If a batch has waited for the lock, and FOLDER then leads to another folder or to none, the batch is
+refused with exit code 1 and saves nothing in either. FOLDER may be a link.
+
 ## How it works
 Each batch becomes a file `segment-NNNNNN`, which has blocks of posting lists sorted by heading, and
 then a directory of the blocks and the deleted ranges. The file `manifest` lists the segments in
