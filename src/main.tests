@@ -559,6 +559,24 @@ test "a no-break space isn't part of the heading beside it, or a heading by itse
   })
 }
 
+test "a heading with a soft hyphen or a zero-width space isn't added, but one with a joiner is"
+    with scenarios {
+  with_index(() => {
+    expect run_command("book apply", input: "add whales: 2 41\nadd Auf\u{200c}lage: 7\n")
+      == printed("generation 1\n")
+
+    in_batch = run_command("book apply", input: "begin\ndelete 41\nadd wha\u{ad}les: 43\nend\n")
+    expect in_batch.exit_code == 2 and in_batch.stdout == "" and in_batch.stderr.contains("line 3")
+    alone = run_command("book add whales\u{200b} 44")
+    expect alone.exit_code == 2 and alone.stdout == "" and alone.stderr.contains("U+200B")
+
+    expect run_command("book apply", input: "remove wha\u{ad}les: 41\n")
+      == printed("generation 2\n")
+    expect run_command("book list")
+      == printed("# generation 2\nadd Auf\u{200c}lage: 7\nadd whales: 2 41\n")
+  })
+}
+
 test "a folder with no index isn't taken for an empty one" with scenarios {
   with_index(() => {
     write_file("letters/to-ahab", "")
