@@ -46,6 +46,17 @@ pub spec fn adds(changes: [Change], heading: Text, page: Page) -> Bool {
   }
 }
 
+// No heading is added with a soft hyphen, a zero-width space, a word joiner or a byte-order mark.
+pub spec fn adds_nothing_invisible(changes: [Change]) -> Bool {
+  every change in changes {
+    if change is :add(heading, _) {
+      every char in heading.char_list() {
+        char is not '\u{ad}' | '\u{200b}' | '\u{2060}' | '\u{feff}'
+      }
+    }
+  }
+}
+
 pub spec fn removes(changes: [Change], heading: Text, page: Page) -> Bool {
   any change in changes {
     change is :remove(named, pages) and named == heading and pages.has(page)

@@ -16,6 +16,9 @@ import ./store
 // A batch is confirmed only after the store has made it durable.
 claim before confirm(generation) { last store.apply returned saved and saved == generation }
 
+// However a batch is entered, it files no locator under a heading with an invisible character.
+claim before store.apply(_, entered) { batch.adds_nothing_invisible(entered.changes) }
+
 // A manifest is saved only under the exclusive lock that the one before it was read under.
 claim before store.save_manifest(_, _) inside store.init,
     store.apply,
