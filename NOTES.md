@@ -32,6 +32,8 @@
   the command line. But a lookup still finds a heading that an earlier version saved with them.
   `list` shows those spaces and a move keeps them, though entering the listed line drops them.
   So `remove` can't name such a heading, and only `delete` takes its locators away.
+- An invisible character is reported only if its line, or the command line, has no other mistake. In a
+  batch, the first line with any mistake is the one that's reported.
 - On the command line, a heading that begins with a hyphen needs `--` before it.
 - In the two slips that an `add` or `remove` line is refused for, digits are 0 to 9, and spaces include
   no-break and wide ones. The command line's `add`, `remove` and `lookup` don't look for those slips.

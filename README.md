@@ -58,6 +58,12 @@ No other slip is guessed at. With its pages forgotten, `add Space: 1999` is conf
 Headings are compared byte for byte. **`Whales` and `whales` are different headings,** and so are the
 two Unicode spellings of "é" (one character, or `e` and a combining accent), though they look alike.
 
+Both forms of `add` refuse a heading that has a soft hyphen (U+00AD), a zero-width space (U+200B), a
+word joiner (U+2060) or a byte-order mark (U+FEFF) anywhere in it, and give the first one's code.
+**Just those four are refused as invisible.** Others, such as the joiners U+200C and U+200D, are
+allowed, and make a different heading. One that's already saved with any of the four can still be
+looked up, listed, moved and removed.
+
 `list` sorts headings by their bytes, with A-Z read as a-z. Ties go by the bytes as they are, so
 `Whales` is just before `whales`. It lists every heading as it is, even one that a batch's line
 can't take.
@@ -114,7 +120,8 @@ generation 2
 ```
 
 A heading that a batch's line can't take is listed and moved like any other. If it's in the chapter,
-leave its line out, and enter it afterward by the command line's `add`.
+leave its line out, and enter it afterward by the command line's `add`. If it's refused for an
+invisible character, type it again without that, since neither form of `add` takes it.
 
 ### If it isn't confirmed
 If you didn't see `generation 2`, **enter the same file again, unchanged,** before any other batch.

@@ -15,6 +15,29 @@ fn is_heading(text: Str) -> Bool {
     and not text.chars.any(char => char.is_unsafe_to_print())
 }
 
+pub data Invisible { char: Char }
+
+pub Invisible is Shown {
+  fn text(self) -> LogLine {
+    code = Int(@char).hex(4).upper_ascii()
+    "the heading has the invisible character U+{code}, so type it again without that"
+  }
+}
+
+// This is only for adding. It's no part of `Heading`, since one that's saved has to stay removable.
+pub fn check_visible(heading: Str) {
+  claim succeeds == is_visible(heading)
+
+  for char in heading.chars {
+    if char is '\u{ad}' | '\u{200b}' | '\u{2060}' | '\u{feff}' { fail Invisible { char } }
+  }
+}
+
+// It has no soft hyphen, zero-width space, word joiner or byte-order mark.
+pub spec fn is_visible(heading: Str) -> Bool {
+  every char in heading.char_list() { char is not '\u{ad}' | '\u{200b}' | '\u{2060}' | '\u{feff}' }
+}
+
 pub type Change =
   | add(heading: Heading, pages: List<Page>)
   | remove(heading: Heading, pages: List<Page>)
@@ -46,14 +69,9 @@ pub spec fn adds(changes: [Change], heading: Text, page: Page) -> Bool {
   }
 }
 
-// No heading is added with a soft hyphen, a zero-width space, a word joiner or a byte-order mark.
 pub spec fn adds_nothing_invisible(changes: [Change]) -> Bool {
   every change in changes {
-    if change is :add(heading, _) {
-      every char in heading.char_list() {
-        char is not '\u{ad}' | '\u{200b}' | '\u{2060}' | '\u{feff}'
-      }
-    }
+    if change is :add(heading, _) { is_visible(heading) }
   }
 }
 

@@ -151,6 +151,7 @@ pub type Draft {
   claim @after is not none or not batch.has_moves(@changes)
   claim every move: Move { @moving.has(move) == @changes.has(:move(move)) }
   claim batch.has_no_clash(@changes)
+  claim batch.adds_nothing_invisible(@changes)
 
 spec fn listed(changes: [Change]) -> [Statement] { changes.map(change => Statement.change(change)) }
 
@@ -179,6 +180,7 @@ pub fn Draft.add(edit self, take statement: Statement) {
     }
     :change(change) => {
       if @stage is :ended { fail Problem.after_end }
+      if change is :add(heading, _) { batch.check_visible(heading) }
       if change is :move(move) {
         if @after is none { fail Problem.unguarded_move }
         if not @moving.add(move) { fail Problem.clashing_move }
@@ -199,7 +201,9 @@ pub fn Draft.add(edit self, take statement: Statement) {
 pub fn Draft.finish(take self) -> Batch {
   claim if succeeds { is_whole_batch(old @statements, result) }
   claim if succeeds {
-    result.is_safe_to_repeat() and batch.has_no_clash(result.changes)
+    result.is_safe_to_repeat()
+      and batch.has_no_clash(result.changes)
+      and batch.adds_nothing_invisible(result.changes)
   }
 
   // Input that stops anywhere between `begin` and `end` gives no changes to save.

@@ -110,6 +110,11 @@ fn apply(folder: Path, entered: Batch) -> u8 {
   0
 }
 
+fn add(folder: Path, heading: Heading, added: [Page]) -> u8 {
+  batch.check_visible(heading) catch e { return io.report(2, "locators: {e}") }
+  apply(folder, Batch { changes: [Change.add(heading, added)] })
+}
+
 fn refuse_range() -> u8 {
   io.report(2, "locators: {batch_text.Problem.bad_range.message}")
 }
@@ -154,8 +159,12 @@ fn apply_input(folder: Path) -> u8 {
     if is_from_terminal { batch_text.check_terminal_line(raw) }
     line = if line_number == 1 { raw.strip_prefix("\u{feff}") else raw } else { raw }
     if batch_text.parse_line(line) is some(statement) { draft.add(statement) }
-  }) catch batch_text.Problem(problem) {
-    return io.report(2, "locators: line {line_number}: {problem.message}")
+  }) catch e {
+    return match e {
+      batch_text.Problem(problem) => io.report(2, "locators: line {line_number}: {problem.message}")
+      batch.Invisible(found) => io.report(2, "locators: line {line_number}: {found}")
+      else => io.report(1, "locators: {e}")
+    }
   }
 
   entered = draft.finish() catch e { return io.report(2, "locators: {e.message}") }
@@ -222,7 +231,7 @@ fn print_segments(current: Manifest) {
 fn run(folder: Path, command: Command) -> u8 {
   match command {
     :init => store.init(folder)
-    :add(heading, added) => return apply(folder, Batch { changes: [Change.add(heading, added)] })
+    :add(heading, added) => return add(folder, heading, added)
     :remove(heading, removed) =>
       return apply(folder, Batch { changes: [Change.remove(heading, removed)] })
     :delete(range) => return delete(folder, range)

@@ -577,6 +577,61 @@ test "a heading with a soft hyphen or a zero-width space isn't added, but one wi
   })
 }
 
+table Unseen       | heading: Str     | code: Str {
+  soft_hyphen      | "wha\u{ad}les"   | "U+00AD"
+  zero_width_space | "whales\u{200b}" | "U+200B"
+  word_joiner      | "wha\u{2060}les" | "U+2060"
+  byte_order_mark  | "\u{feff}whales" | "U+FEFF"
+}
+
+test "both forms of `add` give the code of a heading's first invisible character" with scenarios {
+  first = each(Unseen.all)
+  heading = "{first.heading}{each("", "\u{2060}s\u{ad}")}"
+  message = "the heading has the invisible character {first.code}, so type it again without that"
+  with_index(() => {
+    expect run_command("book add '{heading}' 1") == refused(message)
+    expect run_command("book apply", input: "delete 1\nadd {heading}: 1\ndelete 9-2\n")
+      == refused("line 2: {message}")
+    expect run_command("book apply", input: "begin\ndelete 1\nend\nadd {heading}: 1\n")
+      == refused("line 4: a change can't come after `end`")
+    expect run_command("book list") == printed("# generation 0\n")
+  })
+}
+
+test "the neighbors of those characters are added, and a comment may have any of them"
+    with scenarios {
+  heading = "a\u{ac}\u{ae}\u{200a}\u{200c}\u{200d}\u{205f}\u{2061}\u{fe0f}\u{fefc}b"
+  with_index(() => {
+    expect run_command("book add '{heading}' 1") == printed("generation 1\n")
+    _ = run_command("book apply", input: "# {each(Unseen.all).heading}\nadd {heading}: 2\n")
+    expect run_command("book list") == printed("# generation 2\nadd {heading}: 1 2\n")
+  })
+}
+
+test "a heading that was saved with an invisible character is still found, moved and removed"
+    with scenarios {
+  // An earlier version wrote these, with each of the four headings on pages 41 to 43.
+  manifest_hex = "0fccdb8b81abeda1023604a9fd01821924766b8387ab02c7fcfa1b5dd548e51857182801"
+  segment_hex = "827a545d88812f3e43292a2b497768616c6573e2808b827a545d88812f3e43292a2b48776861c2ad"
+    + "6c6573827a545d88812f3e43292a2b49776861e281a06c6573827a545d88812f3e43292a2b49efbb"
+    + "bf7768616c657382ceb7bbd0a1024af064fa497768616c6573e2808b8387ab02c7fcfa1baf7f9df9"
+    + "00185781146860"
+
+  heading = each(Unseen.all).heading
+  with_index(() => {
+    write_file("book/manifest", codec.from_hex(manifest_hex) else panic("it's hex"))
+    write_file("book/segment-000001", codec.from_hex(segment_hex) else panic("it's hex"))
+    _ = run_command("book apply", input: "begin after 1\nmove 43 to 50\nadd whales: 41\nend\n")
+    expect run_command("book merge") == CommandResult {}
+    expect run_command("book list").stdout.contains("\nadd {heading}: 41 42 50\n")
+
+    expect run_command("book remove '{heading}' 41") == printed("generation 3\n")
+    expect run_command("book apply", input: "remove {heading}: 42") == printed("generation 4\n")
+    expect run_command("book lookup '{heading}'") == printed("50\n")
+    expect run_command("book lookup whales") == printed("41\n")
+  })
+}
+
 test "a folder with no index isn't taken for an empty one" with scenarios {
   with_index(() => {
     write_file("letters/to-ahab", "")
