@@ -529,6 +529,15 @@ test "a wrong command line saves nothing" with scenarios {
   })
 }
 
+test "a page with a plus sign is refused on the command line" with scenarios {
+  with_index(() => {
+    _ = run_command("book add whales 2 41")
+    outcome = run_command(each("book add krill 41 +2", "book remove whales +2"))
+    expect outcome.exit_code == 2 and outcome.stdout == ""
+    expect run_command("book list") == printed("# generation 1\nadd whales: 2 41\n")
+  })
+}
+
 test "a lookup of what can't be a heading is refused, and isn't taken for an unknown one"
     with scenarios {
   wrong = each("", " whales", "whales ", "wha\tles")
