@@ -538,6 +538,22 @@ test "a page with a plus sign is refused on the command line" with scenarios {
   })
 }
 
+test "wherever a page is entered, it's taken just if it's all digits and at least 1"
+    with scenarios {
+  word =
+    "{each("", "+", "-", "0", "0x")}{each("0", "7", "\u{663}")}{each("", "+", "_0", ".0", "e1")}"
+  expected = if word is "7" | "07" { 0 } else { 2 }
+  with_index(() => {
+    for command in ["add -- whales", "remove -- whales", "delete --", "list --"] {
+      expect run_command("book {command} {word}").exit_code == expected
+    }
+
+    for line in ["add whales:", "remove whales:", "delete"] {
+      expect run_command("book apply", input: "{line} {word}").exit_code == expected
+    }
+  })
+}
+
 test "a lookup of what can't be a heading is refused, and isn't taken for an unknown one"
     with scenarios {
   wrong = each("", " whales", "whales ", "wha\tles")
