@@ -26,6 +26,7 @@
 
 ## Other rules
 - A locator is one whole number from 1 up, so it can't be a front-matter page (xii) or a span (41–43).
+  A page is written in digits alone, with no sign, on the command line as in a batch.
 - Headings are compared byte for byte.
 - A heading can't be blank, or have control characters or marks that change the direction of text.
   Spaces around it, including no-break and wide ones, are dropped in a batch's line, and refused on

@@ -45,7 +45,7 @@ pub table Incomplete | message: LogLine {
 
 pub type Statement = begin(after: Generation?) | change(Change) | end
 
-fn parse_page(text: Str) -> Page? { Page.of(try text.parse_digits(10)) }
+pub fn parse_page(text: Str) -> Page? { Page.of(try text.parse_digits(10)) }
 
 pub fn parse_range(text: Str) -> PageRange? {
   (from, to) = text.cut('-')

@@ -81,7 +81,22 @@ type Command =
   | merge  // merge all the segments into one, to save space
   | verify  // read the whole index for damage, and list its segments
 
-type SomePages = List<Page> where it.size > 0
+type SomePages = List<PageOperand> where it.size > 0
+
+// It's read as in a batch's line, since `cli` would let an integer have a sign.
+data PageOperand { page: Page }
+
+PageOperand is Shown {
+  fn text(self) -> Text { "{@page}" }
+}
+
+PageOperand is FromText {
+  misfit = "must be page numbers from 1 up, in digits alone"
+
+  fn read(text: Str) -> PageOperand? { PageOperand { page: try batch_text.parse_page(text) } }
+}
+
+fn pages_of(operands: [PageOperand]) -> List<Page> { operands.map(operand => operand.page) }
 
 Options is cli.Cli { folder as "FOLDER", command as "COMMAND" }
 
@@ -231,9 +246,9 @@ fn print_segments(current: Manifest) {
 fn run(folder: Path, command: Command) -> u8 {
   match command {
     :init => store.init(folder)
-    :add(heading, added) => return add(folder, heading, added)
+    :add(heading, added) => return add(folder, heading, pages_of(added))
     :remove(heading, removed) =>
-      return apply(folder, Batch { changes: [Change.remove(heading, removed)] })
+      return apply(folder, Batch { changes: [Change.remove(heading, pages_of(removed))] })
     :delete(range) => return delete(folder, range)
     :apply => return apply_input(folder)
     :lookup(heading) => return print_lookup(folder, heading)
