@@ -351,6 +351,13 @@ test "a line of any kind is refused just if it's long enough for a terminal to h
   })
 }
 
+test "a byte-order mark is dropped only at the start of a batch" with scenarios {
+  with_index(() => {
+    outcome = run_command("book apply", input: "\u{feff}delete 1\n\u{feff}delete 2\n")
+    expect outcome.exit_code == 2 and outcome.stderr.starts_with("locators: line 2: expected")
+  })
+}
+
 type FewBatches = List<(FewEdits, Bool)> where it.size <= 10
 
 test "list and lookups agree with the model, through moves, removals and merges" (

@@ -59,3 +59,11 @@ expect_output '' merge
 expect_answers
 [ "$(cat book/* | wc -c)" -lt "$size_before" ]
 "$PROGRAM" book verify | grep -q '^segment-000004: generations 1-3, '
+
+# One damaged block among hundreds stops a batch, but not a lookup that doesn't need it.
+printf 'damage' | dd of=book/segment-000004 bs=1 seek=1000000 conv=notrunc 2> /dev/null
+code=0
+"$PROGRAM" book add krill 1 2> errors || code=$?
+[ "$code" = 1 ]
+grep -q 'segment-000004" is damaged' errors
+expect_output '3 4 7 8 ' lookup 'heading 1'
