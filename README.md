@@ -192,6 +192,9 @@ and up to 2 s and 500 MB when seven unmerged copies had piled up. Removing a pag
 takes little longer than removing one locator, so put many removals in one batch. Start reading at
 src/segment.stet for the rules, and src/store.stet for the files.
 
+A batch that only adds and deletes first checks the whole index, so it takes about as long as `verify`.
+That was under 0.1 s for those 100,000 headings.
+
 ## What's proved
 Each proof is about one command. **That a confirmed batch survives a crash is only tested.** See
 "Where the proofs stop", below.
@@ -205,6 +208,7 @@ For the locators:
 - After a removal, its heading has none of those pages, unless the same batch adds or moves it there.
   Whatever else the batch does, the removal takes no other heading's locator, takes none that was on
   another page, and brings none back.
+- No batch that adds a heading with U+00AD, U+200B, U+2060 or U+FEFF is saved, however it's entered.
 - A move puts each locator in its range on its new page, unless the same batch deletes or removes it.
   It leaves no copy behind, and brings nothing else there, such as a locator that was deleted.
 - A list has exactly the locators in its range. Each heading comes once, sorted by its bytes with A-Z
@@ -275,6 +279,10 @@ library call that clears away the temporary files of killed saves.
   that a merge runs when it's due, takes every segment when asked to, and clears the leftovers.
 - How a command or a batch's line is read, including the two slips in an `add` or `remove` line, and
   that no line is skipped. One test cuts batches off at every byte.
+- That a page with a sign is refused, and so is a terminal's line of 4,095 bytes or more.
+  test/terminal.py pastes one into a real terminal.
+- That a change is refused if its folder was moved or replaced while it waited.
+- That a heading that was saved with an invisible character can still be named in a lookup or a removal.
 - That a backup that's taken as above is whole, even while batches and merges run.
 - The messages and exit codes, how a line of `list` is spelled, and what `verify` prints.
 
