@@ -23,6 +23,7 @@
     nothing from any other heading, and nothing from its own heading's other pages.
 13. A removal takes only what was there before its batch. What that batch adds or moves there survives.
 14. No batch is confirmed on an index that `verify` would have called damaged.
+15. A stricter rule for adding never stops me from looking up or removing a locator that I could before.
 
 ## Other rules
 - A locator is one whole number from 1 up, so it can't be a front-matter page (xii) or a span (41–43).
