@@ -7,7 +7,8 @@
    else. What I enter or move there with the deletion, or after it, survives.
 3. Merging never changes what a lookup says, and never brings back a deleted locator.
 4. A batch that was confirmed is never lost, whenever the program is killed or the power fails. One
-   that wasn't confirmed is there whole or not at all.
+   that wasn't confirmed is there whole or not at all. Surviving a power cut needs a disk that can
+   sync a folder, and isn't promised on FAT or exFAT.
 5. Each batch gets a higher generation than every batch before it, even if two runs overlap.
 6. Only the segments that the manifest names count. A stray file never changes an answer, and a
    damaged file is reported and never believed.
