@@ -175,7 +175,8 @@ test "a verse or a time with no pages after it is never split into a heading and
   expect parse_line("add {heading} {chapter}:{verse}") fails _
 }
 
-// The ticket's first kind of slip, in its own words.
+// A slow model of a comment after the pages: a colon, then only digits and spaces with at least one
+// digit, and then `#`. It shares no code with the parser, so that one slip can't change both.
 fn holds_a_comment(heading: Str) -> Bool {
   chars = heading.char_list()
   for colon in 0..chars.size {

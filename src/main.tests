@@ -25,8 +25,20 @@ fn refused(message: Str) -> CommandResult {
   CommandResult { exit_code: 2, stderr: "locators: {message}\n" }
 }
 
-fn files_in_book() -> List<Text> {
-  main_host().run_function(() => io.list_names("book") catch e { panic("{e}") })
+fn on_host<T: Owned>(action: fn() -> T fails io.Error) -> T {
+  main_host().run_function(() => action() catch e { panic("{e}") })
+}
+
+fn files_in_book() -> List<Text> { on_host(() => io.list_names("book")) }
+
+fn saved_bytes(path: Str) -> List<u8> {
+  read_file_bytes(path) else panic("the index has this file")
+}
+
+fn flip_bit(path: Str, at: Int) {
+  var contents = saved_bytes(path)
+  contents[at] ^= 1
+  write_file(path, contents)
 }
 
 test "pages come back in order, once each" with scenarios {
@@ -56,11 +68,10 @@ test "a reflow removes older locators, and spares those entered with it or after
 
 test "a batch with a mistake, or with no changes, saves nothing" with scenarios {
   with_index(() => {
-    message = "locators: line 3: expected a page or a rising range of pages, such as 40-58\n"
-    expect run_command("book apply", input: "add whales: 1\n\ndelete 9-2\n")
-      == CommandResult { exit_code: 2, stderr: message }
+    message = "line 3: expected a page or a rising range of pages, such as 40-58"
+    expect run_command("book apply", input: "add whales: 1\n\ndelete 9-2\n") == refused(message)
     expect run_command("book apply", input: "# Nothing yet.\n")
-      == CommandResult { exit_code: 2, stderr: "locators: the batch has no changes\n" }
+      == refused("the batch has no changes")
     expect run_command("book delete 9-2").exit_code == 2
 
     expect run_command("book lookup whales") == printed("")
@@ -71,9 +82,9 @@ test "a batch with a mistake, or with no changes, saves nothing" with scenarios 
 test "a reflow isn't confirmed without the replacements that follow a comment" with scenarios {
   with_index(() => {
     _ = run_command("book add whales 12 41")
-    message = "locators: line 2: a line has to end with LF or CR LF, and have no other line break\n"
+    message = "line 2: a line has to end with LF or CR LF, and have no other line break"
     expect run_command("book apply", input: "delete 40-58\n# Chapter 3\radd whales: 44\r")
-      == CommandResult { exit_code: 2, stderr: message }
+      == refused(message)
     expect run_command("book lookup whales") == printed("12\n41\n")
   })
 }
@@ -246,10 +257,8 @@ test "a move or a removal that meets damage saves nothing" with scenarios {
   change = each("move 41 to 43", "remove krill: 41")
   with_index(() => {
     _ = run_command("book add whales 41")
-    intact = read_file_bytes("book/segment-000001") else panic("the batch saves one")
-    var damaged = copy intact
-    damaged[0] ^= 1
-    write_file("book/segment-000001", damaged)
+    intact = saved_bytes("book/segment-000001")
+    flip_bit("book/segment-000001", 0)
 
     expect run_command("book apply", input: "begin after 1\nadd Ahab: 1\n{change}\nend\n")
       == failed(`the batch isn't confirmed: "book/segment-000001" is damaged`)
@@ -400,7 +409,7 @@ table LineKind | text: Str {
 
 fn has_begin(kinds: [LineKind]) -> Bool { kinds.has(:begin) or kinds.has(:begin_after) }
 
-// The ticket's rules for where a line may stand, given the lines above it.
+// A model of where a line may stand, given the lines above it. It shares no code with `Draft`.
 fn is_misplaced(kind: LineKind, above: [LineKind]) -> Bool {
   match kind {
     :begin | :begin_after => above.has(:change) or has_begin(above)
@@ -536,27 +545,24 @@ test "a wrong command line saves nothing" with scenarios {
   })
 }
 
-test "a page with a plus sign is refused on the command line" with scenarios {
-  with_index(() => {
-    _ = run_command("book add whales 2 41")
-    outcome = run_command(each("book add krill 41 +2", "book remove whales +2"))
-    expect outcome.exit_code == 2 and outcome.stdout == ""
-    expect run_command("book list") == printed("# generation 1\nadd whales: 2 41\n")
-  })
-}
-
 test "wherever a page is entered, it's taken just if it's all digits and at least 1"
     with scenarios {
   word =
     "{each("", "+", "-", "0", "0x")}{each("0", "7", "\u{663}")}{each("", "+", "_0", ".0", "e1")}"
-  expected = if word is "7" | "07" { 0 } else { 2 }
   with_index(() => {
-    for command in ["add -- whales", "remove -- whales", "delete --", "list --"] {
-      expect run_command("book {command} {word}").exit_code == expected
-    }
+    _ = run_command("book add whales 7 41")
+    commands = [
+      "add -- whales", "add krill 41", "remove -- whales", "remove whales", "delete --", "list --",
+    ]
+    lines = ["add whales:", "remove whales:", "delete"]
+    outcomes = commands.map(command => run_command("book {command} {word}"))
+      + lines.map(line => run_command("book apply", input: "{line} {word}"))
 
-    for line in ["add whales:", "remove whales:", "delete"] {
-      expect run_command("book apply", input: "{line} {word}").exit_code == expected
+    if word is "7" | "07" {
+      for outcome in outcomes { expect outcome.exit_code == 0 }
+    } else {
+      for outcome in outcomes { expect outcome.exit_code == 2 and outcome.stdout == "" }
+      expect run_command("book list") == printed("# generation 1\nadd whales: 7 41\n")
     }
   })
 }
@@ -565,8 +571,8 @@ test "a lookup of what can't be a heading is refused, and isn't taken for an unk
     with scenarios {
   wrong = each("", " whales", "whales ", "wha\tles")
   with_index(() => {
-    message = "locators: a heading is printable text, with no space at either end\n"
-    expect run_command("book lookup '{wrong}'") == CommandResult { exit_code: 2, stderr: message }
+    message = "a heading is printable text, with no space at either end"
+    expect run_command("book lookup '{wrong}'") == refused(message)
   })
 }
 
@@ -640,19 +646,22 @@ test "the neighbors of those characters are added, and a comment may have any of
   })
 }
 
+// Each of `Unseen`'s four headings is on pages 41 to 43.
+const invisible_heading_files: List<(Text, Text)> = [
+  ("manifest", "0fccdb8b81abeda1023604a9fd01821924766b8387ab02c7fcfa1b5dd548e51857182801"),
+  (
+    "segment-000001",
+    "827a545d88812f3e43292a2b497768616c6573e2808b827a545d88812f3e43292a2b48776861c2ad"
+      + "6c6573827a545d88812f3e43292a2b49776861e281a06c6573827a545d88812f3e43292a2b49efbb"
+      + "bf7768616c657382ceb7bbd0a1024af064fa497768616c6573e2808b8387ab02c7fcfa1baf7f9df9"
+      + "00185781146860",
+  ),
+]
+
 test "a heading that was saved with an invisible character is still found, moved and removed"
     with scenarios {
-  // An earlier version wrote these, with each of the four headings on pages 41 to 43.
-  manifest_hex = "0fccdb8b81abeda1023604a9fd01821924766b8387ab02c7fcfa1b5dd548e51857182801"
-  segment_hex = "827a545d88812f3e43292a2b497768616c6573e2808b827a545d88812f3e43292a2b48776861c2ad"
-    + "6c6573827a545d88812f3e43292a2b49776861e281a06c6573827a545d88812f3e43292a2b49efbb"
-    + "bf7768616c657382ceb7bbd0a1024af064fa497768616c6573e2808b8387ab02c7fcfa1baf7f9df9"
-    + "00185781146860"
-
   heading = each(Unseen.all).heading
-  with_index(() => {
-    write_file("book/manifest", codec.from_hex(manifest_hex) else panic("it's hex"))
-    write_file("book/segment-000001", codec.from_hex(segment_hex) else panic("it's hex"))
+  with_old_index(invisible_heading_files, () => {
     _ = run_command("book apply", input: "begin after 1\nmove 43 to 50\nadd whales: 41\nend\n")
     expect run_command("book merge") == CommandResult {}
     expect run_command("book list").stdout.contains("\nadd {heading}: 41 42 50\n")
@@ -677,7 +686,7 @@ test "a folder with no index isn't taken for an empty one" with scenarios {
 test "stray files are ignored, even a valid segment with the next name" with scenarios {
   with_index(() => {
     _ = run_command("book add whales 1")
-    before = read_file_bytes("book/manifest") else panic("init saves one")
+    before = saved_bytes("book/manifest")
     _ = run_command("book add whales 2")
     write_file("book/manifest", before)  // It's as if the second batch had been killed.
     write_file("book/segment-000003", "torn")
@@ -743,7 +752,7 @@ test "a batch stays confirmed if the merge after it fails" with scenarios {
     fill_until_merge_is_near()
 
     // There's room for a batch that's as large as the first, but not for the two in one file.
-    first = read_file_bytes("book/segment-000001") else panic("the first batch saves one")
+    first = saved_bytes("book/segment-000001")
     main_host().edit_disk(disk => { disk.max_file_size = first.size * 3 / 2 })
     others = List.filled_by(200, i => "add subject {i}: 300\n").join("")
 
@@ -761,32 +770,25 @@ test "verify lists the segments, and finds damage that a lookup doesn't meet" wi
       _ = run_command("book {command}")
     }
 
-    merged = read_file_bytes("book/segment-000003") else panic("the merge saves one")
-    var newest = read_file_bytes("book/segment-000004") else panic("the last batch saves one")
+    merged = saved_bytes("book/segment-000003")
+    newest = saved_bytes("book/segment-000004")
     expect run_command("book verify").stdout.lines() == [
       "segment-000003: generations 1-2, {merged.size} bytes",
       "segment-000004: generations 3-3, {newest.size} bytes",
     ]
 
-    newest[0] ^= 1
-    write_file("book/segment-000004", newest)
+    flip_bit("book/segment-000004", 0)
     expect run_command("book lookup Ahab") == printed("")
     expect run_command("book verify") == failed(`"book/segment-000004" is damaged`)
     expect run_command("book list 1") == failed(`"book/segment-000004" is damaged`)
   })
 }
 
-fn flip_bit(path: Str, at: Int) {
-  var contents = read_file_bytes(path) else panic("the index has this file")
-  contents[at] ^= 1
-  write_file(path, contents)
-}
-
 test "a damaged block stops a batch, after its own mistakes and before a wrong generation"
     with scenarios {
   with_index(() => {
     _ = run_command("book add whales 12 41 90")
-    at = read_file_bytes("book/segment-000001")?.find_bytes("whales") else panic("it was saved")
+    at = saved_bytes("book/segment-000001").find_bytes("whales") else panic("it was saved")
     flip_bit("book/segment-000001", at)
 
     refusal = failed(`the batch isn't confirmed: "book/segment-000001" is damaged`)
@@ -832,10 +834,8 @@ test "damage to an older segment's directory stops a batch, and isn't read as no
       _ = run_command("book {command}")
     }
 
-    intact = read_file_bytes("book/segment-000002") else panic("the deletion saves one")
-    var damaged = copy intact
-    damaged[damaged.size - 1] ^= 1
-    write_file("book/segment-000002", damaged)
+    intact = saved_bytes("book/segment-000002")
+    flip_bit("book/segment-000002", intact.size - 1)
 
     message = `"book/segment-000002" is damaged`
     expect run_command("book lookup whales") == failed(message)
@@ -846,6 +846,17 @@ test "damage to an older segment's directory stops a batch, and isn't read as no
     write_file("book/segment-000002", intact)
     expect run_command("book add whales 2") == printed("generation 4\n")
     expect run_command("book lookup whales") == printed("2\n3\n")
+  })
+}
+
+// Starts from the files that an earlier version wrote, each given as its name and its bytes in hex.
+fn with_old_index(files: [(Text, Text)], scene: fn()) {
+  with_index(() => {
+    for (name, hex) in files {
+      write_file("book/{name}", codec.from_hex(hex) else panic("it's hex"))
+    }
+
+    scene()
   })
 }
 
@@ -870,11 +881,7 @@ const first_version_files: List<(Text, Text)> = [
 ]
 
 test "an index that the first version wrote is still read" with scenarios {
-  with_index(() => {
-    for (name, hex) in first_version_files {
-      write_file("book/{name}", codec.from_hex(hex) else panic("it's hex"))
-    }
-
+  with_old_index(first_version_files, () => {
     expect run_command("book lookup whales") == printed("12\n42\n300\n")
     expect run_command("book lookup Ægir") == printed("70000\n")
     expect run_command("book add whales 7") == printed("generation 4\n")
@@ -883,14 +890,18 @@ test "an index that the first version wrote is still read" with scenarios {
   })
 }
 
-test "a heading that an earlier version saved with a no-break space is still found" with scenarios {
-  manifest_hex = "3a46f2c481abeda1023604a9fd01821924766b8387ab02c7fcfa1b1e3d240715182801"
-  segment_hex = "827a545d88812f3e41294a62616c65696e6573c2a082ceb7bbd0a1024af064fa4a62616c65696e6573"
-    + "c2a08387ab02c7fcfa1b80a10ef1001581146860"
+// `baleines`, with a no-break space after it, is on page 41.
+const no_break_space_files: List<(Text, Text)> = [
+  ("manifest", "3a46f2c481abeda1023604a9fd01821924766b8387ab02c7fcfa1b1e3d240715182801"),
+  (
+    "segment-000001",
+    "827a545d88812f3e41294a62616c65696e6573c2a082ceb7bbd0a1024af064fa4a62616c65696e6573"
+      + "c2a08387ab02c7fcfa1b80a10ef1001581146860",
+  ),
+]
 
-  with_index(() => {
-    write_file("book/manifest", codec.from_hex(manifest_hex) else panic("it's hex"))
-    write_file("book/segment-000001", codec.from_hex(segment_hex) else panic("it's hex"))
+test "a heading that an earlier version saved with a no-break space is still found" with scenarios {
+  with_old_index(no_break_space_files, () => {
     _ = run_command("book add baleines 7")
     expect run_command("book merge") == CommandResult {}
     expect run_command("book lookup 'baleines\u{a0}'") == printed("41\n")
@@ -1109,10 +1120,6 @@ fn Upheaval.happen(self) {
     :moved_and_linked => file_details.make_symlink("aside", "book")
     :link_redirected => file_details.make_symlink("other", "link")
   }
-}
-
-fn on_host<T: Owned>(action: fn() -> T fails io.Error) -> T {
-  main_host().run_function(() => action() catch e { panic("{e}") })
 }
 
 fn all_files() -> Map<Text, List<u8>> { main_host().edit_disk(disk => copy disk.files) }
