@@ -1,38 +1,16 @@
 // These tests run the real command on a simulated machine.
 import codec
 import file_details
+import io
 import tasks
-import ./model { Edit, Model, Topic }
 import server/scenarios {
-  CommandResult, check_all_or_nothing, check_concurrent, power_loss, main_host, read_file_bytes,
-  remove_file, run_command, start_command, write_file,
+  CommandResult, check_all_or_nothing, check_concurrent, main_host, power_loss, remove_file,
+  run_command, start_command, write_file,
 }
-
-fn with_index(scene: fn()) {
-  scenarios.run(main, autostart: false, () => {
-    expect run_command("book init") == CommandResult {}
-    scene()
-  })
-}
-
-fn printed(stdout: Str) -> CommandResult { CommandResult { stdout } }
-
-fn failed(message: Str) -> CommandResult {
-  CommandResult { exit_code: 1, stderr: "locators: {message}\n" }
-}
-
-fn refused(message: Str) -> CommandResult {
-  CommandResult { exit_code: 2, stderr: "locators: {message}\n" }
-}
-
-fn on_host<T: Owned>(action: fn() -> T fails io.Error) -> T {
-  main_host().run_function(() => action() catch e { panic("{e}") })
-}
-
-fn files_in_book() -> List<Text> { on_host(() => io.list_names("book")) }
-
-fn saved_bytes(path: Str) -> List<u8> {
-  read_file_bytes(path) else panic("the index has this file")
+import ./model { Edit, Model, Topic }
+import ./scenes/helpers {
+  add_two_batches, after_moving, cut_short, failed, files_in_book, fill_until_merge_is_near,
+  lookups, moving_reflow, on_host, printed, refused, refused_at, saved_bytes, with_index,
 }
 
 fn flip_bit(path: Str, at: Int) {
@@ -89,8 +67,6 @@ test "a reflow isn't confirmed without the replacements that follow a comment" w
   })
 }
 
-const cut_short = "the batch was cut short: it has `begin` but no `end`"
-
 test "half a reflow isn't confirmed" with scenarios {
   with_index(() => {
     _ = run_command("book add whales 12 41 90")
@@ -117,11 +93,6 @@ test "a misplaced `begin`, `end` or change is reported with its line" with scena
       "line 3: expected a colon and then page numbers from 1 up, with spaces between them"
     )
   })
-}
-
-fn refused_at(actual: Int, after: Int) -> CommandResult {
-  message = "the batch begins after {after}, but the index is at generation {actual}"
-  CommandResult { exit_code: 4, stderr: "locators: {message}\n" }
 }
 
 test "a batch with `begin after` is saved only at that generation" with scenarios {
@@ -728,16 +699,6 @@ test "a merge removes stray segments, and no other files" with scenarios {
   })
 }
 
-// Leaves a large first segment that has whales on 41, and seven small ones, of which the first
-// deletes that page. One more batch makes a merge of just the small ones due.
-fn fill_until_merge_is_near() {
-  others = List.filled_by(200, i => "add heading {i}: 300\n").join("")
-  _ = run_command("book apply", input: "add whales: 12 41\n{others}")
-  _ = run_command("book delete 40-58")
-  for page in 50..56 { _ = run_command("book add whales {page}") }
-  expect files_in_book().size == 1 + 8
-}
-
 test "small segments are merged unasked, and their deletions stay in force" with scenarios {
   with_index(() => {
     fill_until_merge_is_near()
@@ -918,13 +879,7 @@ test "a heading that an earlier version saved with a no-break space is still fou
   })
 }
 
-const lookups: List<Text> = ["book lookup whales", "book lookup Ahab"]
 const reflow = "delete 12-51\nadd whales: 50\nadd Ahab: 13\n"
-
-fn add_two_batches() {
-  _ = run_command("book add whales 5 12 41")
-  _ = run_command("book delete 40-58")
-}
 
 test "whatever fails, init can be run again" with scenarios {
   scenarios.run(main, autostart: false, () => {
@@ -969,11 +924,6 @@ test "whatever fails, a confirmed batch is kept and its generation isn't reused"
     expect files_in_book().size == 2
   })
 }
-
-// This follows `fill_until_merge_is_near`. It moves a locator of the large segment, and the page of
-// one that was deleted there, and makes a merge due that leaves that segment out.
-const moving_reflow = "begin after 8\ndelete 51\nmove 10-54 to 12\nadd Ahab: 13\nend\n"
-const after_moving = "# generation 9\nadd Ahab: 13\nadd whales: 14 52 54 55 56\n"
 
 test "whatever fails, a move that's entered again is saved once, and then is safe" with scenarios {
   with_index(() => {
