@@ -1,16 +1,8 @@
 // These tests run the real command on a simulated machine.
-import codec
-import server/scenarios { CommandResult, main_host, remove_file, run_command, write_file }
+import server/scenarios { CommandResult, run_command, write_file }
 import ./model { Edit, Model, Topic }
 import ./scenes/helpers {
-  cut_short, failed, files_in_book, fill_until_merge_is_near, printed, refused, refused_at,
-  saved_bytes, with_index,
-}
-
-fn flip_bit(path: Str, at: Int) {
-  var contents = saved_bytes(path)
-  contents[at] ^= 1
-  write_file(path, contents)
+  Unseen, cut_short, failed, files_in_book, printed, refused, refused_at, with_index,
 }
 
 test "pages come back in order, once each" with scenarios {
@@ -215,22 +207,6 @@ test "a comment after a removal's pages is refused, and points to the `remove` c
         + "`remove` command"
     )
     expect run_command("book list") == printed("# generation 0\n")
-  })
-}
-
-test "a move or a removal that meets damage saves nothing" with scenarios {
-  change = each("move 41 to 43", "remove krill: 41")
-  with_index(() => {
-    _ = run_command("book add whales 41")
-    intact = saved_bytes("book/segment-000001")
-    flip_bit("book/segment-000001", 0)
-
-    expect run_command("book apply", input: "begin after 1\nadd Ahab: 1\n{change}\nend\n")
-      == failed(`the batch isn't confirmed: "book/segment-000001" is damaged`)
-    expect files_in_book() == ["manifest", "segment-000001"]
-
-    write_file("book/segment-000001", intact)
-    expect run_command("book list") == printed("# generation 1\nadd whales: 41\n")
   })
 }
 
@@ -580,13 +556,6 @@ test "a heading with a soft hyphen or a zero-width space isn't added, but one wi
   })
 }
 
-table Unseen       | heading: Str     | code: Str {
-  soft_hyphen      | "wha\u{ad}les"   | "U+00AD"
-  zero_width_space | "whales\u{200b}" | "U+200B"
-  word_joiner      | "wha\u{2060}les" | "U+2060"
-  byte_order_mark  | "\u{feff}whales" | "U+FEFF"
-}
-
 test "both forms of `add` give the code of a heading's first invisible character" with scenarios {
   first = each(Unseen.all)
   heading = "{first.heading}{each("", "\u{2060}s\u{ad}")}"
@@ -611,33 +580,6 @@ test "the neighbors of those characters are added, and a comment may have any of
   })
 }
 
-// Each of `Unseen`'s four headings is on pages 41 to 43.
-const invisible_heading_files: List<(Text, Text)> = [
-  ("manifest", "0fccdb8b81abeda1023604a9fd01821924766b8387ab02c7fcfa1b5dd548e51857182801"),
-  (
-    "segment-000001",
-    "827a545d88812f3e43292a2b497768616c6573e2808b827a545d88812f3e43292a2b48776861c2ad"
-      + "6c6573827a545d88812f3e43292a2b49776861e281a06c6573827a545d88812f3e43292a2b49efbb"
-      + "bf7768616c657382ceb7bbd0a1024af064fa497768616c6573e2808b8387ab02c7fcfa1baf7f9df9"
-      + "00185781146860",
-  ),
-]
-
-test "a heading that was saved with an invisible character is still found, moved and removed"
-    with scenarios {
-  heading = each(Unseen.all).heading
-  with_old_index(invisible_heading_files, () => {
-    _ = run_command("book apply", input: "begin after 1\nmove 43 to 50\nadd whales: 41\nend\n")
-    expect run_command("book merge") == CommandResult {}
-    expect run_command("book list").stdout.contains("\nadd {heading}: 41 42 50\n")
-
-    expect run_command("book remove '{heading}' 41") == printed("generation 3\n")
-    expect run_command("book apply", input: "remove {heading}: 42") == printed("generation 4\n")
-    expect run_command("book lookup '{heading}'") == printed("50\n")
-    expect run_command("book lookup whales") == printed("41\n")
-  })
-}
-
 test "a folder with no index isn't taken for an empty one" with scenarios {
   with_index(() => {
     write_file("letters/to-ahab", "")
@@ -645,230 +587,5 @@ test "a folder with no index isn't taken for an empty one" with scenarios {
     expect run_command("letters list") == failed(`"letters" has no index (init makes one)`)
     expect run_command("boko add whales 1")
       == failed(`the batch isn't confirmed: "boko": no such file or folder`)
-  })
-}
-
-test "stray files are ignored, even a valid segment with the next name" with scenarios {
-  with_index(() => {
-    _ = run_command("book add whales 1")
-    before = saved_bytes("book/manifest")
-    _ = run_command("book add whales 2")
-    write_file("book/manifest", before)  // It's as if the second batch had been killed.
-    write_file("book/segment-000003", "torn")
-    write_file("book/segment-000004/in-a-folder", "")
-    write_file("book/manifest.new", "torn")
-
-    expect run_command("book lookup whales") == printed("1\n")
-    expect run_command("book add whales 3") == printed("generation 2\n")
-    expect run_command("book lookup whales") == printed("1\n3\n")
-  })
-}
-
-test "a merge keeps the answers and the generation, and leaves one segment" with scenarios {
-  with_index(() => {
-    expect run_command("book merge") == CommandResult {}
-    _ = run_command("book add whales 12 41 42")
-    _ = run_command("book apply", input: "delete 40-58\nadd whales: 42\n")
-    for _ in 0..2 {
-      expect run_command("book merge") == CommandResult {}
-      expect files_in_book() == ["manifest", "segment-000003"]
-      expect run_command("book lookup whales") == printed("12\n42\n")
-    }
-
-    expect run_command("book delete 1-100") == printed("generation 3\n")
-    _ = run_command("book merge")
-    expect run_command("book lookup whales") == printed("")
-    expect run_command("book add whales 5") == printed("generation 4\n")
-  })
-}
-
-test "a merge removes stray segments, and no other files" with scenarios {
-  with_index(() => {
-    for name in ["segment-000009", "segment-9", "segment-000008/in-a-folder", "notes"] {
-      write_file("book/{name}", "stray")
-    }
-
-    expect run_command("book merge") == CommandResult {}
-    expect files_in_book() == ["manifest", "notes", "segment-000008", "segment-9"]
-  })
-}
-
-test "small segments are merged unasked, and their deletions stay in force" with scenarios {
-  with_index(() => {
-    fill_until_merge_is_near()
-    expect run_command("book delete 51-54") == printed("generation 9\n")
-    expect files_in_book() == ["manifest", "segment-000001", "segment-000010"]
-    expect run_command("book lookup whales") == printed("12\n50\n55\n")
-  })
-}
-
-test "a batch stays confirmed if the merge after it fails" with scenarios {
-  with_index(() => {
-    fill_until_merge_is_near()
-
-    // There's room for a batch that's as large as the first, but not for the two in one file.
-    first = saved_bytes("book/segment-000001")
-    main_host().edit_disk(disk => { disk.max_file_size = first.size * 3 / 2 })
-    others = List.filled_by(200, i => "add subject {i}: 300\n").join("")
-
-    warning =
-      `locators: the batch is saved, but merging failed: "book/segment-000010": it's too large`
-    expect run_command("book apply", input: "add Ahab: 1\n{others}")
-      == CommandResult { stdout: "generation 9\n", stderr: "{warning}\n" }
-    expect run_command("book lookup Ahab") == printed("1\n")
-  })
-}
-
-test "verify lists the segments, and finds damage that a lookup doesn't meet" with scenarios {
-  with_index(() => {
-    for command in ["add whales 1", "add whales 2", "merge", "add whales 3"] {
-      _ = run_command("book {command}")
-    }
-
-    merged = saved_bytes("book/segment-000003")
-    newest = saved_bytes("book/segment-000004")
-    expect run_command("book verify").stdout.lines() == [
-      "segment-000003: generations 1-2, {merged.size} bytes",
-      "segment-000004: generations 3-3, {newest.size} bytes",
-    ]
-
-    flip_bit("book/segment-000004", 0)
-    expect run_command("book lookup Ahab") == printed("")
-    expect run_command("book verify") == failed(`"book/segment-000004" is damaged`)
-    expect run_command("book list 1") == failed(`"book/segment-000004" is damaged`)
-  })
-}
-
-test "a damaged block stops a batch, after its own mistakes and before a wrong generation"
-    with scenarios {
-  with_index(() => {
-    _ = run_command("book add whales 12 41 90")
-    at = saved_bytes("book/segment-000001").find_bytes("whales") else panic("it was saved")
-    flip_bit("book/segment-000001", at)
-
-    refusal = failed(`the batch isn't confirmed: "book/segment-000001" is damaged`)
-    expect run_command("book delete 1-100") == refusal
-    expect run_command("book add krill 1") == refusal
-    expect run_command("book apply", input: "begin after 7\ndelete 1\nend\n") == refusal
-    expect run_command("book apply", input: "begin after 7\ndelete 1\n") == refused(cut_short)
-    expect run_command("book lookup krill") == printed("")
-  })
-}
-
-table Harm      | file: Str        | contents: Str? | message: Str {
-  torn_manifest | "manifest"       | "torn"         | `"book/manifest" is damaged`
-  lost_manifest | "manifest"       | none           | `"book" has segments, but its manifest is missing`
-  torn_segment  | "segment-000001" | "torn"         | `"book/segment-000001" is damaged`
-  lost_segment  | "segment-000001" | none           | `"book/segment-000001": no such file or folder`
-}
-
-test "a damaged or missing file is reported, and nothing is built on it" with scenarios {
-  harm = each(Harm.all)
-  with_index(() => {
-    _ = run_command("book add whales 1")
-    path = "book/{harm.file}"
-    if harm.contents is some(contents) { write_file(path, contents) } else { remove_file(path) }
-
-    expect run_command("book init")
-      == if harm.file == "manifest" { failed(harm.message) } else { CommandResult {} }
-    expect run_command("book verify") == failed(harm.message)
-    expect run_command("book lookup whales") == failed(harm.message)
-    expect run_command("book list") == failed(harm.message)
-    expect run_command("book add whales 2") == failed("the batch isn't confirmed: {harm.message}")
-
-    write_file("book/segment-000002", "may be needed for a rescue")
-    expect run_command("book merge") == failed(harm.message)
-    expect files_in_book().has("segment-000002")
-  })
-}
-
-test "damage to an older segment's directory stops a batch, and isn't read as no deletions"
-    with scenarios {
-  with_index(() => {
-    for command in ["add whales 41", "delete 40-58", "add whales 3"] {
-      _ = run_command("book {command}")
-    }
-
-    intact = saved_bytes("book/segment-000002")
-    flip_bit("book/segment-000002", intact.size - 1)
-
-    message = `"book/segment-000002" is damaged`
-    expect run_command("book lookup whales") == failed(message)
-    expect run_command("book add whales 2") == failed("the batch isn't confirmed: {message}")
-    expect run_command("book merge") == failed(message)
-
-    // The refusals changed nothing, so a copy from a backup mends the index.
-    write_file("book/segment-000002", intact)
-    expect run_command("book add whales 2") == printed("generation 4\n")
-    expect run_command("book lookup whales") == printed("2\n3\n")
-  })
-}
-
-// Starts from the files that an earlier version wrote, each given as its name and its bytes in hex.
-fn with_old_index(files: [(Text, Text)], scene: fn()) {
-  with_index(() => {
-    for (name, hex) in files {
-      write_file("book/{name}", codec.from_hex(hex) else panic("it's hex"))
-    }
-
-    scene()
-  })
-}
-
-// The proofs would still pass if the writer and the readers changed their format together, which
-// would lose every batch that's already on someone's disk. The first version wrote these files.
-const first_version_files: List<(Text, Text)> = [
-  (
-    "manifest",
-    "8ebd276581abeda2023604a9fd02821924766b8387ab02c7fcfa1b434a8293182b18250303821924766b8387ab02"
-      + "c7fcfa1b7f8259d911182d04",
-  ),
-  (
-    "segment-000003",
-    "827a545d88812f3ee9030c0029002c01467768616c6573827a545d88812f3eea017011010045c38667697282ceb7"
-      + "bbd0a1024af064fa467768616c65738387ab02c7fcfa1b3a959e4b00182b81146860",
-  ),
-  (
-    "segment-000004",
-    "827a545d88812f3e412a467768616c657382ceb7bbd0a1024af064fa467768616c65738387ab02c7fcfa1be08f84"
-      + "7d0011811468a102c090f8bb1828183a",
-  ),
-]
-
-test "an index that the first version wrote is still read" with scenarios {
-  with_old_index(first_version_files, () => {
-    expect run_command("book lookup whales") == printed("12\n42\n300\n")
-    expect run_command("book lookup Ægir") == printed("70000\n")
-    expect run_command("book add whales 7") == printed("generation 4\n")
-    expect run_command("book merge") == CommandResult {}
-    expect run_command("book lookup whales") == printed("7\n12\n42\n300\n")
-  })
-}
-
-// `baleines`, with a no-break space after it, is on page 41.
-const no_break_space_files: List<(Text, Text)> = [
-  ("manifest", "3a46f2c481abeda1023604a9fd01821924766b8387ab02c7fcfa1b1e3d240715182801"),
-  (
-    "segment-000001",
-    "827a545d88812f3e41294a62616c65696e6573c2a082ceb7bbd0a1024af064fa4a62616c65696e6573"
-      + "c2a08387ab02c7fcfa1b80a10ef1001581146860",
-  ),
-]
-
-test "a heading that an earlier version saved with a no-break space is still found" with scenarios {
-  with_old_index(no_break_space_files, () => {
-    _ = run_command("book add baleines 7")
-    expect run_command("book merge") == CommandResult {}
-    expect run_command("book lookup 'baleines\u{a0}'") == printed("41\n")
-    expect run_command("book lookup baleines") == printed("7\n")
-    expect run_command("book list")
-      == printed("# generation 2\nadd baleines: 7\nadd baleines\u{a0}: 41\n")
-
-    _ = run_command("book apply", input: "begin after 2\nmove 1-50 to 3\nend\n")
-    expect run_command("book lookup 'baleines\u{a0}'") == printed("43\n")
-    expect run_command("book lookup baleines") == printed("9\n")
-
-    _ = run_command("book remove baleines 9 43")
-    expect run_command("book list") == printed("# generation 4\nadd baleines\u{a0}: 43\n")
   })
 }

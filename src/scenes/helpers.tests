@@ -60,3 +60,11 @@ pub fn fill_until_merge_is_near() {
 // one that was deleted there, and makes a merge due that leaves that segment out.
 pub const moving_reflow = "begin after 8\ndelete 51\nmove 10-54 to 12\nadd Ahab: 13\nend\n"
 pub const after_moving = "# generation 9\nadd Ahab: 13\nadd whales: 14 52 54 55 56\n"
+
+// A heading with each invisible character that `add` refuses.
+pub table Unseen   | heading: Str     | code: Str {
+  soft_hyphen      | "wha\u{ad}les"   | "U+00AD"
+  zero_width_space | "whales\u{200b}" | "U+200B"
+  word_joiner      | "wha\u{2060}les" | "U+2060"
+  byte_order_mark  | "\u{feff}whales" | "U+FEFF"
+}
