@@ -1,9 +1,7 @@
 // These tests run the real command on a simulated machine.
 import server/scenarios { CommandResult, run_command, write_file }
-import ./model { Edit, Model, Topic }
-import ./scenes/helpers {
-  Unseen, cut_short, failed, files_in_book, printed, refused, refused_at, with_index,
-}
+import ./model { Model, Topic }
+import ./scenes/helpers { Unseen, expect_lookups, failed, printed, refused, refused_at, with_index }
 
 test "pages come back in order, once each" with scenarios {
   with_index(() => {
@@ -30,85 +28,6 @@ test "a reflow removes older locators, and spares those entered with it or after
   })
 }
 
-test "a batch with a mistake, or with no changes, saves nothing" with scenarios {
-  with_index(() => {
-    message = "line 3: expected a page or a rising range of pages, such as 40-58"
-    expect run_command("book apply", input: "add whales: 1\n\ndelete 9-2\n") == refused(message)
-    expect run_command("book apply", input: "# Nothing yet.\n")
-      == refused("the batch has no changes")
-    expect run_command("book delete 9-2").exit_code == 2
-
-    expect run_command("book lookup whales") == printed("")
-    expect run_command("book delete 1") == printed("generation 1\n")
-  })
-}
-
-test "a reflow isn't confirmed without the replacements that follow a comment" with scenarios {
-  with_index(() => {
-    _ = run_command("book add whales 12 41")
-    message = "line 2: a line has to end with LF or CR LF, and have no other line break"
-    expect run_command("book apply", input: "delete 40-58\n# Chapter 3\radd whales: 44\r")
-      == refused(message)
-    expect run_command("book lookup whales") == printed("12\n41\n")
-  })
-}
-
-test "half a reflow isn't confirmed" with scenarios {
-  with_index(() => {
-    _ = run_command("book add whales 12 41 90")
-    for half in ["begin\ndelete 40-58\nadd whales: 41", "begin\ndelete 40-58\n", "begin"] {
-      expect run_command("book apply", input: half) == refused(cut_short)
-      expect run_command("book lookup whales") == printed("12\n41\n90\n")
-    }
-
-    whole = "begin\ndelete 40-58\nadd whales: 412\nend"
-    expect run_command("book apply", input: whole) == printed("generation 2\n")
-    expect run_command("book lookup whales") == printed("12\n90\n412\n")
-  })
-}
-
-test "a misplaced `begin`, `end` or change is reported with its line" with scenarios {
-  with_index(() => {
-    expect run_command("book apply", input: "delete 12\nbegin\nend\n")
-      == refused("line 2: `begin` can only come once, before the first change")
-    expect run_command("book apply", input: "delete 12\n\nend\n")
-      == refused("line 3: `end` has no `begin` to close")
-    expect run_command("book apply", input: "begin\ndelete 12\nend\nadd whales: 13\n")
-      == refused("line 4: a change can't come after `end`")
-    expect run_command("book apply", input: "begin\ndelete 12\nadd whal") == refused(
-      "line 3: expected a colon and then page numbers from 1 up, with spaces between them"
-    )
-  })
-}
-
-test "a batch with `begin after` is saved only at that generation" with scenarios {
-  with_index(() => {
-    first = "begin after 0\nadd whales: 41\nend\n"
-    second = "begin after 1\ndelete 41\nadd whales: 42\nend\n"
-    expect run_command("book apply", input: second) == refused_at(0, after: 1)
-    expect run_command("book apply", input: first) == printed("generation 1\n")
-    expect run_command("book apply", input: second) == printed("generation 2\n")
-
-    // A merge doesn't take the generation back, even if it leaves no locator.
-    _ = run_command("book delete 42")
-    _ = run_command("book merge")
-    expect run_command("book apply", input: first) == refused_at(3, after: 0)
-    expect run_command("book apply", input: second) == refused_at(3, after: 1)
-    expect run_command("book list") == printed("# generation 3\n")
-    expect files_in_book().size == 2
-  })
-}
-
-test "a mistake, or being cut short, is reported before a wrong generation" with scenarios {
-  with_index(() => {
-    expect run_command("book apply", input: "begin after 7\ndelete 1\n") == refused(cut_short)
-    expect run_command("book apply", input: "begin after 7\nend\n")
-      == refused("the batch has no changes")
-    expect run_command("book apply", input: "begin after 7\ndelete 1\nend\ndelete 2\n")
-      == refused("line 4: a change can't come after `end`")
-  })
-}
-
 test "a whole reflow is listed, entered once, and followed by another" with scenarios {
   with_index(() => {
     entries = "begin after 0\nadd whales: 12 41 58 59 90\nadd krill: 45 60 400 401\n"
@@ -129,23 +48,6 @@ test "a whole reflow is listed, entered once, and followed by another" with scen
       "# generation 3\nadd krill: 401 402\nadd Whales: 60\nadd whales: 39 41 60 92\n"
         + "add Zooplankton: 12 62\n"
     )
-  })
-}
-
-test "a move needs `begin after`, and the first mistake is the one that's reported" with scenarios {
-  with_index(() => {
-    for opening in ["begin", "delete 9", "# begin after 0"] {
-      expect run_command("book apply", input: "{opening}\nmove 1 to 2\nend\n") == refused(
-        "line 2: a batch with a move has to open with `begin after N` and close with `end`, where "
-          + "N is the generation that `list` prints"
-      )
-    }
-
-    clash = "begin after 7\nmove 5-6 to 1\nmove 9 to 1\nmove 1-8 to 1\nmove 9 to 1\nadd whal"
-    expect run_command("book apply", input: clash)
-      == refused("line 4: this move's range shares a page with an earlier move's")
-    expect run_command("book move 1 to 2").exit_code == 2
-    expect run_command("book list") == printed("# generation 0\n")
   })
 }
 
@@ -199,116 +101,7 @@ test "a removal needs no `begin`, and can be mixed with a reflow" with scenarios
   })
 }
 
-test "a comment after a removal's pages is refused, and points to the `remove` command"
-    with scenarios {
-  with_index(() => {
-    expect run_command("book apply", input: "delete 90\nremove whales: 41 # was: 40\n") == refused(
-      "line 2: put a comment on a line of its own, or if the `#` is part of the heading, use the "
-        + "`remove` command"
-    )
-    expect run_command("book list") == printed("# generation 0\n")
-  })
-}
-
-type FewEdits = List<Edit> where 1 <= it.size <= 4
-
-// What stands before each line of a batch, and what ends the line.
-table Layout | before: Str       | ending: Str {
-  plain      | ""                | "\n"
-  spaced     | "\r\n \t"         | " \r\n"
-  commented  | "# end of Ægir\n" | "\n"
-}
-
-fn line_of(step: Edit) -> Text {
-  match step {
-    :add(topic, page) => "add {topic.heading}: {page}"
-    :remove(topic, a, b) => "remove {topic.heading}: {a} {b}"
-    :delete(a, b) => "delete {min(a, b)}-{max(a, b)}"
-    :move(a, b, to) => "move {min(a, b)}-{max(a, b)} to {to}"
-  }
-}
-
-fn expect_lookups(expected: Model) {
-  for topic in Topic.all {
-    listed = expected.lookup(topic).map(page => "{page}\n").join("")
-    expect run_command("book lookup '{topic.heading}'") == printed(listed)
-  }
-}
-
-test "a batch with `begin` is saved whole or not at all, at whatever byte it's cut off" (
-  edits: FewEdits,
-  layout: Layout,
-) with scenarios {
-  lines = model.without_clashes(edits)
-    .map(step => "{layout.before}{line_of(step)}{layout.ending}")
-    .join("")
-  is_guarded = edits.any(step => step is :move(..))
-  opening = if is_guarded { "begin after 1" } else { "begin" }
-  whole = "{layout.before}{opening}{layout.ending}{lines}{layout.before}end"
-  input = "{whole}{layout.ending}{layout.before}"
-
-  with_index(() => {
-    var expected = Model.new()
-    expected.apply([Edit.add(:whales, 1), Edit.add(:whales, 6), Edit.add(:whales, 12)])
-    _ = run_command("book add whales 1 6 12")
-
-    for size in 0..=input.size {
-      arrived = input.bytes[..size]
-      outcome = run_command("book apply", input: arrived)
-
-      // Half a character is a mistake in its line, even in a comment after `end`.
-      if size < whole.size or arrived.utf8() is none {
-        expect outcome.exit_code == 2 and outcome.stdout == ""
-      } else if is_guarded and size > whole.size {
-        expect outcome == refused_at(2, after: 1)
-      } else {
-        expected.apply(edits)
-        expect outcome == printed("generation {expected.generation}\n")
-      }
-
-      if size >= whole.size - 1 { expect_lookups(expected) }
-    }
-  })
-}
-
-// A terminal counts every byte, even those that a batch ignores.
-test "a line of any kind is refused just if it's long enough for a terminal to have cut it"
-    with scenarios {
-  (above, start, below) = each(
-    ("", "add Ægir: 7", "\n"),
-    ("", "\u{feff}add Ægir: 7", "\n"),
-    ("", "begin", "\nadd Ægir: 7\nend\n"),
-    ("add Ægir: 7\n", "remove krill: 7", "\n"),
-    ("add Ægir: 7\n", "# Chapter 3", "\n"),
-    ("add Ægir: 7\n", "", "\n"),
-    ("begin\nadd Ægir: 7\n", "end", ""),
-  )
-  (size, has_terminal) = (each(4094, 4095, 4096, 70_000), each(true, false))
-  input = "{above}{start}{" ".repeat(size - start.size)}{below}"
-
-  with_index(() => {
-    outcome = run_command("book apply", input: input, has_terminal: has_terminal)
-    if has_terminal and size >= 4095 {
-      expect outcome == refused(
-        "line {above.count("\n") + 1}: a terminal may cut a line of 4,095 bytes or more, so put "
-          + "the batch in a file, and use `apply < FILE`"
-      )
-      expect run_command("book list") == printed("# generation 0\n")
-    } else {
-      expect outcome == printed("generation 1\n")
-      expect run_command("book list") == printed("# generation 1\nadd Ægir: 7\n")
-    }
-  })
-}
-
-test "a byte-order mark is dropped only at the start of a batch" with scenarios {
-  with_index(() => {
-    outcome = run_command("book apply", input: "\u{feff}delete 1\n\u{feff}delete 2\n")
-    expect outcome.exit_code == 2 and outcome.stderr.starts_with("locators: line 2: expected")
-  })
-}
-
-type FewBatches = List<(FewEdits, Bool)> where it.size <= 10
+type FewBatches = List<(model.FewEdits, Bool)> where it.size <= 10
 
 test "list and lookups agree with the model, through moves, removals and merges" (
   batches: FewBatches,
@@ -316,7 +109,7 @@ test "list and lookups agree with the model, through moves, removals and merges"
   with_index(() => {
     var expected = Model.new()
     for (edits, then_merge) in batches {
-      lines = edits.map(step => "{line_of(step)}\n").join("")
+      lines = edits.map(step => "{model.line_of(step)}\n").join("")
       outcome = run_command("book apply", input: "begin after {expected.generation}\n{lines}end\n")
       if model.without_clashes(edits) == edits {
         expected.apply(edits)
@@ -340,73 +133,6 @@ test "list and lookups agree with the model, through moves, removals and merges"
   })
 }
 
-table LineKind | text: Str {
-  begin        | "begin"
-  begin_after  | "begin after 0"
-  end          | "end"
-  change       | "add whales: 7"
-  comment      | "# begin"
-}
-
-fn has_begin(kinds: [LineKind]) -> Bool { kinds.has(:begin) or kinds.has(:begin_after) }
-
-// A model of where a line may stand, given the lines above it. It shares no code with `Draft`.
-fn is_misplaced(kind: LineKind, above: [LineKind]) -> Bool {
-  match kind {
-    :begin | :begin_after => above.has(:change) or has_begin(above)
-    :end => not has_begin(above) or above.has(:end)
-    :change => above.has(:end)
-    :comment => false
-  }
-}
-
-test "every order of `begin`, `end`, changes and comments gets the right answer" with scenarios {
-  first = each(LineKind.all)
-  with_index(() => {
-    var generation = 0
-    count = LineKind.all.size
-    for choice in 0..count.pow(3) {
-      kinds = [first] + [0, 1, 2].map(place => LineKind.all[choice / count.pow(place) % count])
-      outcome = run_command("book apply", input: kinds.map(kind => "{kind.text}\n").join(""))
-      if [0, 1, 2, 3].find_where(at => is_misplaced(kinds[at], kinds[..at])) is some(at) {
-        expect outcome.exit_code == 2 and outcome.stdout == ""
-        expect outcome.stderr.starts_with("locators: line {at + 1}: ")
-      } else if has_begin(kinds) and not kinds.has(:end) {
-        expect outcome == refused(cut_short)
-      } else if not kinds.has(:change) {
-        expect outcome == refused("the batch has no changes")
-      } else if kinds.has(:begin_after) and generation != 0 {
-        expect outcome == refused_at(generation, after: 0)
-      } else {
-        generation += 1
-        expect outcome == printed("generation {generation}\n")
-      }
-    }
-
-    expect run_command("book lookup whales") == printed(if generation > 0 { "7\n" } else { "" })
-    expect run_command("book delete 1") == printed("generation {generation + 1}\n")
-  })
-}
-
-test "locators aren't filed under a heading that took in a comment or half a verse" with scenarios {
-  with_index(() => {
-    _ = run_command("book add whales 90")
-    expect run_command("book apply", input: "delete 90\nadd whales: 41 # was: 40\n") == refused(
-      "line 2: put a comment on a line of its own, or if the `#` is part of the heading, use the "
-        + "`add` command"
-    )
-    expect run_command("book apply", input: "add Genesis 1:3\n") == refused(
-      "line 1: the last colon is between two digits, so put a space after it, or if it's part of "
-        + "the heading, end the line with `: PAGE...`"
-    )
-
-    expect run_command("book lookup whales") == printed("90\n")
-    expect run_command("book lookup 'whales: 41 # was'") == printed("")
-    expect run_command("book lookup 'Genesis 1'") == printed("")
-    expect run_command("book apply", input: "add Genesis 1:3: 7\n") == printed("generation 2\n")
-  })
-}
-
 test "the command line takes a heading that a batch's line can't have" with scenarios {
   with_index(() => {
     expect run_command("book add 'Opus: 59 #1' 40") == printed("generation 1\n")
@@ -416,28 +142,6 @@ test "the command line takes a heading that a batch's line can't have" with scen
     expect run_command("book lookup 'Opus: 59 #1'") == printed("42\n")
     expect run_command("book remove 'Opus: 59 #1' 42") == printed("generation 3\n")
     expect run_command("book list") == printed("# generation 3\n")
-  })
-}
-
-test "a batch with `begin` and one without add up, and those refused between them leave no trace"
-    with scenarios {
-  with_index(() => {
-    first = "# Chapter 3\nbegin\nadd whales: 12 41 90\nadd krill:45\n\nadd Genesis 1:3: 7\n"
-      + "add Space: 1999: 9\nadd Beethoven: Symphony #5: 8\n  end\r\n# Checked.\n"
-    expect run_command("book apply", input: first) == printed("generation 1\n")
-
-    for (input, words) in [
-      ("begin\ndelete 40-58\nadd whales: 4", "cut short"),
-      ("begin\ndelete 12\nend\nadd whales: 13\n", "line 4"),
-      ("delete 90\nadd whales: 42 # was: 40\n", "line 2"),
-      ("add Genesis 1:3\n", "line 1"),
-    ] {
-      outcome = run_command("book apply", input: input)
-      expect outcome.exit_code == 2 and outcome.stdout == "" and outcome.stderr.contains(words)
-    }
-
-    expect run_command("book apply", input: "add whales: 44") == printed("generation 2\n")
-    expect run_command("book lookup whales") == printed("12\n41\n44\n90\n")
   })
 }
 

@@ -18,6 +18,8 @@ pub type Edit =
   | delete(SmallPage, SmallPage)
   | move(SmallPage, SmallPage, to: SmallPage)
 
+pub type FewEdits = List<Edit> where 1 <= it.size <= 4
+
 fn is_between(page: Int, a: Int, b: Int) -> Bool { a <= page <= b or b <= page <= a }
 
 fn Edit.vacates(self, page: Int) -> Bool { self is :move(a, b, _) and is_between(page, a, b) }
@@ -45,6 +47,15 @@ pub fn changes_of(edits: [Edit]) -> List<Change> {
     :move(a, b, to) =>
       Change.move(Move { from: PageRange { first: min(a, b), last: max(a, b) }, to })
   })
+}
+
+pub fn line_of(step: Edit) -> Text {
+  match step {
+    :add(topic, page) => "add {topic.heading}: {page}"
+    :remove(topic, a, b) => "remove {topic.heading}: {a} {b}"
+    :delete(a, b) => "delete {min(a, b)}-{max(a, b)}"
+    :move(a, b, to) => "move {min(a, b)}-{max(a, b)} to {to}"
+  }
 }
 
 // Remembers every batch, and never merges.

@@ -2,6 +2,7 @@
 import io
 import server/scenarios { CommandResult, main_host, read_file_bytes, run_command }
 import ../main
+import ../model { Model, Topic }
 
 // Plays the scene on a new machine that has an empty index in the folder `book`.
 pub fn with_index(scene: fn()) {
@@ -36,6 +37,13 @@ pub fn files_in_book() -> List<Text> { on_host(() => io.list_names("book")) }
 
 pub fn saved_bytes(path: Str) -> List<u8> {
   read_file_bytes(path) else panic("the index has this file")
+}
+
+pub fn expect_lookups(expected: Model) {
+  for topic in Topic.all {
+    listed = expected.lookup(topic).map(page => "{page}\n").join("")
+    expect run_command("book lookup '{topic.heading}'") == printed(listed)
+  }
 }
 
 pub const lookups: List<Text> = ["book lookup whales", "book lookup Ahab"]
