@@ -1,171 +1,19 @@
-// These tests run the real command on a simulated machine.
+// The command line and its operands. scenes/ has a file for each of the command's other subjects.
 import server/scenarios { CommandResult, run_command, write_file }
-import ./model { Model, Topic }
-import ./scenes/helpers { Unseen, expect_lookups, failed, printed, refused, refused_at, with_index }
+import ./scenes/helpers { failed, printed, refused, with_index }
 
-test "pages come back in order, once each" with scenarios {
+test "locators are added, deleted, merged and looked up from the command line" with scenarios {
   with_index(() => {
-    expect run_command("book add whales 100 9 9") == printed("generation 1\n")
-    expect run_command("book add Whales 5") == printed("generation 2\n")
-    expect run_command("book add whales 41 100") == printed("generation 3\n")
-    expect run_command("book lookup whales") == printed("9\n41\n100\n")
-    expect run_command("book lookup squid") == printed("")
-  })
-}
-
-test "a reflow removes older locators, and spares those entered with it or after it"
-    with scenarios {
-  with_index(() => {
-    _ = run_command("book apply", input: "add whales: 12 41 42 43 90\r\nadd Ahab: 58 59")
-    lines = "add whales: 41\n\n# Chapter 3\ndelete 40-58\nadd whales: 42\n"
-    expect run_command("book apply", input: lines) == printed("generation 2\n")
-    _ = run_command("book add whales 44")
-    expect run_command("book lookup whales") == printed("12\n41\n42\n44\n90\n")
-    expect run_command("book lookup Ahab") == printed("59\n")
-
-    expect run_command("book delete 42-90") == printed("generation 4\n")
-    expect run_command("book lookup whales") == printed("12\n41\n")
-  })
-}
-
-test "a whole reflow is listed, entered once, and followed by another" with scenarios {
-  with_index(() => {
-    entries = "begin after 0\nadd whales: 12 41 58 59 90\nadd krill: 45 60 400 401\n"
-      + "add Zooplankton: 39 61\nadd baleen: 40\nadd Whales: 59\nend\n"
-    expect run_command("book apply", input: entries) == printed("generation 1\n")
-    expect run_command("book list 40-58")
-      == printed("# generation 1\nadd baleen: 40\nadd krill: 45\nadd whales: 41 58\n")
-
-    growth = "begin after 1\nadd whales: 41 60\nmove 59-400 to 61\ndelete 40-58\nend\n"
-    expect run_command("book apply", input: growth) == printed("generation 2\n")
-    expect run_command("book apply", input: growth) == refused_at(2, after: 1)
-    expect run_command("book apply", input: "begin after 2\nmove 10-20 to 30\nmove 20 to 5\nend\n")
-      == refused("line 3: this move's range shares a page with an earlier move's")
-
-    swap = "begin after 2\nmove 12 to 39\nmove 39 to 12\nmove 61-63 to 60\ndelete 62\nend\n"
-    expect run_command("book apply", input: swap) == printed("generation 3\n")
-    expect run_command("book list") == printed(
-      "# generation 3\nadd krill: 401 402\nadd Whales: 60\nadd whales: 39 41 60 92\n"
-        + "add Zooplankton: 12 62\n"
-    )
-  })
-}
-
-test "a move that finds nothing, or goes nowhere, uses a generation" with scenarios {
-  with_index(() => {
-    expect run_command("book apply", input: "begin after 0\nmove 1-9 to 5\nend\n")
+    expect run_command("boko add whales 41")
+      == failed(`the batch isn't confirmed: "boko": no such file or folder`)
+    expect run_command("book add -- -ism 9223372036854775807 58 007 59 40 7")
       == printed("generation 1\n")
-    _ = run_command("book add whales 5")
-    expect run_command("book apply", input: "begin after 2\nmove 1-9 to 1\nend\n")
-      == printed("generation 3\n")
-    expect run_command("book list") == printed("# generation 3\nadd whales: 5\n")
-  })
-}
-
-test "a mistaken page is taken from one heading, and a spelling is mended" with scenarios {
-  with_index(() => {
-    entries = "add whales: 12 41 90\nadd krill: 41 45\nadd Melvile, Herman: 3 41\n"
-      + "add Genesis 1:3: 7 41\n"
-    expect run_command("book apply", input: entries) == printed("generation 1\n")
-    expect run_command("book remove whales 77 41") == printed("generation 2\n")
-    expect run_command("book lookup whales") == printed("12\n90\n")
-
-    slip = run_command("book apply", input: "remove krill: 45\nremove Genesis 1:3\n")
-    expect slip.exit_code == 2 and slip.stdout == "" and slip.stderr.contains("line 2")
-
-    mend = "begin\nremove Melvile, Herman: 3 41\nadd Melville, Herman: 3 41\n"
-      + "remove Genesis 1:3: 7 7\nend\n"
-    expect run_command("book apply", input: mend) == printed("generation 3\n")
-    expect run_command("book apply", input: "remove Whales: 12\n") == printed("generation 4\n")
-    no_pages = run_command("book remove whales")
-    expect no_pages.exit_code == 2 and no_pages.stdout == ""
-    expect run_command("book list") == printed(
-      "# generation 4\nadd Genesis 1:3: 41\nadd krill: 41 45\nadd Melville, Herman: 3 41\n"
-        + "add whales: 12 90\n"
-    )
-
-    expect run_command("book add whales 41") == printed("generation 5\n")
-    expect run_command("book lookup whales") == printed("12\n41\n90\n")
-  })
-}
-
-test "a removal needs no `begin`, and can be mixed with a reflow" with scenarios {
-  with_index(() => {
-    _ = run_command("book apply", input: "add whales: 12 41 43 60\nadd krill: 12 41 60\n")
-    expect run_command("book apply", input: "remove krill: 12") == printed("generation 2\n")
-
-    mixed = "begin after 2\nadd krill: 60\nmove 41 to 43\nremove whales: 43 60\n"
-      + "remove krill: 41 60\nend\n"
-    expect run_command("book apply", input: mixed) == printed("generation 3\n")
-    expect run_command("book list") == printed("# generation 3\nadd krill: 60\nadd whales: 12 43\n")
-  })
-}
-
-type FewBatches = List<(model.FewEdits, Bool)> where it.size <= 10
-
-test "list and lookups agree with the model, through moves, removals and merges" (
-  batches: FewBatches,
-) with scenarios {
-  with_index(() => {
-    var expected = Model.new()
-    for (edits, then_merge) in batches {
-      lines = edits.map(step => "{model.line_of(step)}\n").join("")
-      outcome = run_command("book apply", input: "begin after {expected.generation}\n{lines}end\n")
-      if model.without_clashes(edits) == edits {
-        expected.apply(edits)
-        expect outcome == printed("generation {expected.generation}\n")
-      } else {
-        expect outcome.exit_code == 2 and outcome.stderr.contains("shares a page")
-      }
-
-      if then_merge { expect run_command("book merge") == CommandResult {} }
-
-      var listed = "# generation {expected.generation}\n"
-      for topic in [Topic.ahab, Topic.whales, Topic.baleen] {
-        numbers = expected.lookup(topic).map(page => " {page}").join("")
-        if numbers != "" { listed.add("add {topic.heading}:{numbers}\n") }
-      }
-
-      expect run_command("book list") == printed(listed)
-    }
-
-    expect_lookups(expected)
-  })
-}
-
-test "the command line takes a heading that a batch's line can't have" with scenarios {
-  with_index(() => {
-    expect run_command("book add 'Opus: 59 #1' 40") == printed("generation 1\n")
-    expect run_command("book lookup 'Opus: 59 #1'") == printed("40\n")
-    expect run_command("book list") == printed("# generation 1\nadd Opus: 59 #1: 40\n")
-    _ = run_command("book apply", input: "begin after 1\nmove 40 to 42\nend\n")
-    expect run_command("book lookup 'Opus: 59 #1'") == printed("42\n")
-    expect run_command("book remove 'Opus: 59 #1' 42") == printed("generation 3\n")
-    expect run_command("book list") == printed("# generation 3\n")
-  })
-}
-
-test "list gives the generation, and the locators that are left on its pages" with scenarios {
-  with_index(() => {
-    expect run_command("book list") == printed("# generation 0\n")
-    _ = run_command("book apply", input: "add whales: 90 41 12\nadd krill: 45\nadd Zoo: 58 59\n")
-    _ = run_command("book apply", input: "delete 41-45\nadd whales: 42 9223372036854775807\n")
-
-    expect run_command("book list")
-      == printed("# generation 2\nadd whales: 12 42 90 9223372036854775807\nadd Zoo: 58 59\n")
-    expect run_command("book list 40-58")
-      == printed("# generation 2\nadd whales: 42\nadd Zoo: 58\n")
-    expect run_command("book list 59") == printed("# generation 2\nadd Zoo: 59\n")
-    expect run_command("book list 45") == printed("# generation 2\n")
-  })
-}
-
-test "list refuses a bad range as delete does" with scenarios {
-  with_index(() => {
-    for wrong in ["58-40", "140-58", "40-", "-58", "0", "xii", "''", "'40 58'"] {
-      outcome = run_command("book list {wrong}")
-      expect outcome.exit_code == 2 and outcome == run_command("book delete {wrong}")
-    }
+    expect run_command("book delete 140-58")
+      == refused("expected a page or a rising range of pages, such as 40-58")
+    expect run_command("book delete 40-58") == printed("generation 2\n")
+    expect run_command("book merge") == CommandResult {}
+    expect run_command("book init") == CommandResult {}
+    expect run_command("book lookup -- -ism") == printed("7\n59\n9223372036854775807\n")
   })
 }
 
@@ -174,6 +22,16 @@ test "init keeps an index that's already there" with scenarios {
     _ = run_command("book add whales 7")
     expect run_command("book init") == CommandResult {}
     expect run_command("book lookup whales") == printed("7\n")
+  })
+}
+
+test "a folder with no index isn't taken for an empty one" with scenarios {
+  with_index(() => {
+    write_file("letters/to-ahab", "")
+    expect run_command("letters lookup whales") == failed(`"letters" has no index (init makes one)`)
+    expect run_command("letters list") == failed(`"letters" has no index (init makes one)`)
+    expect run_command("boko add whales 1")
+      == failed(`the batch isn't confirmed: "boko": no such file or folder`)
   })
 }
 
@@ -212,84 +70,11 @@ test "wherever a page is entered, it's taken just if it's all digits and at leas
   })
 }
 
-test "a lookup of what can't be a heading is refused, and isn't taken for an unknown one"
-    with scenarios {
-  wrong = each("", " whales", "whales ", "wha\tles")
+test "list refuses a bad range as delete does" with scenarios {
   with_index(() => {
-    message = "a heading is printable text, with no space at either end"
-    expect run_command("book lookup '{wrong}'") == refused(message)
-  })
-}
-
-test "headings are compared byte for byte" with scenarios {
-  with_index(() => {
-    _ = run_command("book apply", input: "add caf\u{e9}: 1\nadd cafe\u{301}: 2\nadd -ism: 3\n")
-    expect run_command("book lookup caf\u{e9}") == printed("1\n")
-    expect run_command("book lookup cafe\u{301}") == printed("2\n")
-    expect run_command("book lookup caf") == printed("")
-    expect run_command("book lookup -- -ism") == printed("3\n")
-  })
-}
-
-// A word processor that's set to French puts a no-break space before each colon.
-test "a no-break space isn't part of the heading beside it, or a heading by itself" with scenarios {
-  with_index(() => {
-    _ = run_command("book apply", input: "add baleines\u{a0}: 41\n")
-    expect run_command("book lookup baleines") == printed("41\n")
-    expect run_command("book add 'baleines\u{a0}' 42").exit_code == 2
-    expect run_command("book lookup 'baleines\u{a0}'").exit_code == 2
-    expect run_command("book add '\u{a0}' 42").exit_code == 2
-  })
-}
-
-test "a heading with a soft hyphen or a zero-width space isn't added, but one with a joiner is"
-    with scenarios {
-  with_index(() => {
-    expect run_command("book apply", input: "add whales: 2 41\nadd Auf\u{200c}lage: 7\n")
-      == printed("generation 1\n")
-
-    in_batch = run_command("book apply", input: "begin\ndelete 41\nadd wha\u{ad}les: 43\nend\n")
-    expect in_batch.exit_code == 2 and in_batch.stdout == "" and in_batch.stderr.contains("line 3")
-    alone = run_command("book add whales\u{200b} 44")
-    expect alone.exit_code == 2 and alone.stdout == "" and alone.stderr.contains("U+200B")
-
-    expect run_command("book apply", input: "remove wha\u{ad}les: 41\n")
-      == printed("generation 2\n")
-    expect run_command("book list")
-      == printed("# generation 2\nadd Auf\u{200c}lage: 7\nadd whales: 2 41\n")
-  })
-}
-
-test "both forms of `add` give the code of a heading's first invisible character" with scenarios {
-  first = each(Unseen.all)
-  heading = "{first.heading}{each("", "\u{2060}s\u{ad}")}"
-  message = "the heading has the invisible character {first.code}, so type it again without that"
-  with_index(() => {
-    expect run_command("book add '{heading}' 1") == refused(message)
-    expect run_command("book apply", input: "delete 1\nadd {heading}: 1\ndelete 9-2\n")
-      == refused("line 2: {message}")
-    expect run_command("book apply", input: "begin\ndelete 1\nend\nadd {heading}: 1\n")
-      == refused("line 4: a change can't come after `end`")
-    expect run_command("book list") == printed("# generation 0\n")
-  })
-}
-
-test "the neighbors of those characters are added, and a comment may have any of them"
-    with scenarios {
-  heading = "a\u{ac}\u{ae}\u{200a}\u{200c}\u{200d}\u{205f}\u{2061}\u{fe0f}\u{fefc}b"
-  with_index(() => {
-    expect run_command("book add '{heading}' 1") == printed("generation 1\n")
-    _ = run_command("book apply", input: "# {each(Unseen.all).heading}\nadd {heading}: 2\n")
-    expect run_command("book list") == printed("# generation 2\nadd {heading}: 1 2\n")
-  })
-}
-
-test "a folder with no index isn't taken for an empty one" with scenarios {
-  with_index(() => {
-    write_file("letters/to-ahab", "")
-    expect run_command("letters lookup whales") == failed(`"letters" has no index (init makes one)`)
-    expect run_command("letters list") == failed(`"letters" has no index (init makes one)`)
-    expect run_command("boko add whales 1")
-      == failed(`the batch isn't confirmed: "boko": no such file or folder`)
+    for wrong in ["58-40", "140-58", "40-", "-58", "0", "xii", "''", "'40 58'"] {
+      outcome = run_command("book list {wrong}")
+      expect outcome.exit_code == 2 and outcome == run_command("book delete {wrong}")
+    }
   })
 }
