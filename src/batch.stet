@@ -1,6 +1,7 @@
 // A batch is a list of changes that take effect together. Their order doesn't matter.
 import unicode
 import ./manifest { Generation }
+import ./mistakes { Mistake }
 import ./moves { Move }
 import ./pages { Page, PageRange }
 
@@ -15,21 +16,12 @@ fn is_heading(text: Str) -> Bool {
     and not text.chars.any(char => char.is_unsafe_to_print())
 }
 
-pub data Invisible { char: Char }
-
-pub Invisible is Shown {
-  fn text(self) -> LogLine {
-    code = Int(@char).hex(4).upper_ascii()
-    "the heading has the invisible character U+{code}, so type it again without that"
-  }
-}
-
 // This is only for adding. It's no part of `Heading`, since one that's saved has to stay removable.
 pub fn check_visible(heading: Str) {
   claim succeeds == is_visible(heading)
 
   for char in heading.chars {
-    if char is '\u{ad}' | '\u{200b}' | '\u{2060}' | '\u{feff}' { fail Invisible { char } }
+    if char is '\u{ad}' | '\u{200b}' | '\u{2060}' | '\u{feff}' { fail Mistake.invisible(char) }
   }
 }
 

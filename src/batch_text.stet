@@ -13,29 +13,9 @@
 import unicode
 import ./batch { Batch, Change, Heading }
 import ./manifest { Generation }
+import ./mistakes { Mistake, Verb }
 import ./moves { Move, MoveSet }
 import ./pages { Page, PageRange }
-
-pub table Problem | message: LogLine {
-  may_be_cut      | "a terminal may cut a line of 4,095 bytes or more, so put the batch in a file, and use `apply < FILE`"
-  not_utf8        | "this isn't UTF-8"
-  line_break      | "a line has to end with LF or CR LF, and have no other line break"
-  unknown_change  | "expected `add HEADING: PAGE...`, `remove HEADING: PAGE...`, `delete FIRST-LAST` or `move FIRST-LAST to PAGE`"
-  bad_heading     | "a heading can't be blank or have control characters"
-  bad_pages       | "expected a colon and then page numbers from 1 up, with spaces between them"
-  inline_comment  | "put a comment on a line of its own, or if the `#` is part of the heading, use the `add` command"
-  removal_comment | "put a comment on a line of its own, or if the `#` is part of the heading, use the `remove` command"
-  colon_in_number | "the last colon is between two digits, so put a space after it, or if it's part of the heading, end the line with `: PAGE...`"
-  bad_range       | "expected a page or a rising range of pages, such as 40-58"
-  bad_move        | "expected `move FIRST-LAST to PAGE`, such as `move 59-400 to 61`"
-  past_last_page  | "the move would take its last page beyond the largest, which is 9223372036854775807"
-  clashing_move   | "this move's range shares a page with an earlier move's"
-  unguarded_move  | "a batch with a move has to open with `begin after N` and close with `end`, where N is the generation that `list` prints"
-  bad_generation  | "expected `begin after N`, where N is a whole number from 0"
-  late_begin      | "`begin` can only come once, before the first change"
-  stray_end       | "`end` has no `begin` to close"
-  after_end       | "a change can't come after `end`"
-}
 
 // What can be wrong with a batch that has no mistake in any line.
 pub table Incomplete | message: LogLine {
@@ -55,17 +35,17 @@ pub fn parse_range(text: Str) -> PageRange? {
 }
 
 fn parse_move(text: Str) -> Move {
-  [range, "to", page] = text.words().list() else fail Problem.bad_move
-  from = parse_range(range) else fail Problem.bad_range
-  to = parse_page(page) else fail Problem.bad_move
-  Move.checked(from, to) else fail Problem.past_last_page
+  [range, "to", page] = text.words().list() else fail Mistake.bad_move
+  from = parse_range(range) else fail Mistake.bad_range
+  to = parse_page(page) else fail Mistake.bad_move
+  Move.checked(from, to) else fail Mistake.past_last_page
 }
 
 fn parse_after(text: Str) -> Generation {
   words = text.words().list()
-  if words.first() != "after" { fail Problem.unknown_change }
-  [_, number] = words else fail Problem.bad_generation
-  number.parse_digits(10) else fail Problem.bad_generation
+  if words.first() != "after" { fail Mistake.unknown_change }
+  [_, number] = words else fail Mistake.bad_generation
+  number.parse_digits(10) else fail Mistake.bad_generation
 }
 
 fn looks_like_pages(text: Str) -> Bool {
@@ -85,51 +65,48 @@ fn is_between_digits(before: [u8], after: [u8]) -> Bool {
 }
 
 // The last colon ends the heading, so a heading may have colons and digits of its own.
-fn parse_locators(text: Str, on_comment: Problem) -> (Heading, List<Page>) {
-  (name, some(numbers)) = text.cut_last(':') else fail Problem.bad_pages
-  if has_comment_after_pages(name) { fail on_comment }
-  if is_between_digits(name, numbers) { fail Problem.colon_in_number }
+fn parse_locators(verb: Verb, text: Str) -> Change {
+  (name, some(numbers)) = text.cut_last(':') else fail Mistake.bad_pages
+  if has_comment_after_pages(name) { fail Mistake.inline_comment(verb) }
+  if is_between_digits(name, numbers) { fail Mistake.colon_in_number }
 
-  heading = Heading.of(unicode.trim(name)) else fail Problem.bad_heading
-  named = numbers.words().map(word => parse_page(word) else fail Problem.bad_pages)
-  if named.is_empty() { fail Problem.bad_pages }
-  (heading, named)
+  heading = Heading.of(unicode.trim(name)) else fail Mistake.bad_heading
+  named = numbers.words().map(word => parse_page(word) else fail Mistake.bad_pages)
+  if named.is_empty() { fail Mistake.bad_pages }
+  match verb {
+    :add => :add(heading, named)
+    :remove => :remove(heading, named)
+  }
 }
 
 // A terminal silently drops what's past this many bytes of a line, and keeps the line's ending.
 const terminal_line_bytes = 4095
 
 pub fn check_terminal_line(line: [u8]) {
-  if line.size >= terminal_line_bytes { fail Problem.may_be_cut }
+  if line.size >= terminal_line_bytes { fail Mistake.may_be_cut }
 }
 
 fn is_line_break(char: Char) -> Bool { char is '\n'..='\r' | '\u{85}' | '\u{2028}' | '\u{2029}' }
 
 // Returns none for a blank line or a comment.
 pub fn parse_line(line: [u8]) -> Statement? {
-  text = (line.utf8() else fail Problem.not_utf8).trim()
+  text = (line.utf8() else fail Mistake.not_utf8).trim()
 
   // An editor would show what follows a break as a line of its own, so a comment mustn't hide it.
-  if text.chars.any(char => is_line_break(char)) { fail Problem.line_break }
+  if text.chars.any(char => is_line_break(char)) { fail Mistake.line_break }
   if text.is_empty() or text.starts_with("#") { return none }
 
   match text.cut(' ') {
     ("begin", none) => Statement.begin(none)
     ("begin", some(rest)) => Statement.begin(parse_after(rest))
     ("end", none) => Statement.end
-    ("add", some(rest)) => {
-      (heading, added) = parse_locators(rest, on_comment: :inline_comment)
-      Statement.change(:add(heading, added))
-    }
-    ("remove", some(rest)) => {
-      (heading, removed) = parse_locators(rest, on_comment: :removal_comment)
-      Statement.change(:remove(heading, removed))
-    }
+    ("add", some(rest)) => Statement.change(parse_locators(:add, rest))
+    ("remove", some(rest)) => Statement.change(parse_locators(:remove, rest))
     ("delete", some(rest)) => {
-      Statement.change(:delete(parse_range(rest.trim()) else fail Problem.bad_range))
+      Statement.change(:delete(parse_range(rest.trim()) else fail Mistake.bad_range))
     }
     ("move", some(rest)) => Statement.change(:move(parse_move(rest)))
-    else => fail Problem.unknown_change
+    else => fail Mistake.unknown_change
   }
 }
 
@@ -175,21 +152,21 @@ pub fn Draft.add(edit self, take statement: Statement) {
   spec next = @statements + [statement]
   match take statement {
     :begin(after) => {
-      if @stage is not :no_begin or not @changes.is_empty() { fail Problem.late_begin }
+      if @stage is not :no_begin or not @changes.is_empty() { fail Mistake.late_begin }
       (@stage, @after) = (:begun, after)
     }
     :change(change) => {
-      if @stage is :ended { fail Problem.after_end }
+      if @stage is :ended { fail Mistake.after_end }
       if change is :add(heading, _) { batch.check_visible(heading) }
       if change is :move(move) {
-        if @after is none { fail Problem.unguarded_move }
-        if not @moving.add(move) { fail Problem.clashing_move }
+        if @after is none { fail Mistake.unguarded_move }
+        if not @moving.add(move) { fail Mistake.clashing_move }
       }
 
       @changes.push(change)
     }
     :end => {
-      if @stage is not :begun { fail Problem.stray_end }
+      if @stage is not :begun { fail Mistake.stray_end }
       @stage = :ended
     }
   }

@@ -76,13 +76,13 @@ test "a heading may have colons, digits and `#`, unless it looks like one of two
     each("add Apollo 13:41", "add Genesis 1:3 7", "add Genesis 1:3-5")
   ) fails :colon_in_number
   remark = each("# was: 40", "# was: forty", "# see Genesis 1:3", "# was: 40: 39")
-  expect parse_line("add whales: 41{each(" ", "\t")}{remark}") fails :inline_comment
+  expect parse_line("add whales: 41{each(" ", "\t")}{remark}") fails :inline_comment(:add)
   expect parse_line("add whales: 41 # was 40") fails :bad_pages
 }
 
 fn expect_entered(line: Str, heading: Heading, page: Page) {
   if holds_a_comment(heading) {
-    expect parse_line(line) fails :inline_comment
+    expect parse_line(line) fails :inline_comment(:add)
   } else {
     expect parse_line(line) == addition(heading, [page])
   }
@@ -219,9 +219,10 @@ test "just the two kinds of slip are refused, and any other heading means what i
 }
 
 fn expect_read_as_for_add(rest: Str) {
-  statement = parse_line("add {rest}") catch problem {
+  statement = parse_line("add {rest}") catch mistake {
     _ = parse_line("remove {rest}") catch found {
-      expect found == if problem is :inline_comment { Problem.removal_comment } else { problem }
+      expect found
+        == if mistake is :inline_comment(:add) { Mistake.inline_comment(:remove) } else { mistake }
       return
     }
 

@@ -9,6 +9,7 @@ import ./batch_text
 import ./listing { Row }
 import ./locked_folder { LockedFolder }
 import ./manifest { Generation, Manifest }
+import ./mistakes { Mistake }
 import ./pages { Page, PageRange }
 import ./segment_file
 import ./store
@@ -130,9 +131,7 @@ fn add(folder: Path, heading: Heading, added: [Page]) -> u8 {
   apply(folder, Batch { changes: [Change.add(heading, added)] })
 }
 
-fn refuse_range() -> u8 {
-  io.report(2, "locators: {batch_text.Problem.bad_range.message}")
-}
+fn refuse_range() -> u8 { io.report(2, "locators: {Mistake.bad_range}") }
 
 fn delete(folder: Path, range: Str) -> u8 {
   deleted = batch_text.parse_range(range) else return refuse_range()
@@ -176,8 +175,7 @@ fn apply_input(folder: Path) -> u8 {
     if batch_text.parse_line(line) is some(statement) { draft.add(statement) }
   }) catch e {
     return match e {
-      batch_text.Problem(problem) => io.report(2, "locators: line {line_number}: {problem.message}")
-      batch.Invisible(found) => io.report(2, "locators: line {line_number}: {found}")
+      Mistake(mistake) => io.report(2, "locators: line {line_number}: {mistake}")
       else => io.report(1, "locators: {e}")
     }
   }
