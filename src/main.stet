@@ -2,10 +2,10 @@
 import cli
 import file_changes
 import io
-import streams
-import system
 import ./batch { Batch, Change, Heading }
-import ./batch_text
+import ./batch_draft { Incomplete }
+import ./batch_input { BadLine }
+import ./batch_line
 import ./listing { Row }
 import ./locked_folder { LockedFolder }
 import ./manifest { Generation, Manifest }
@@ -94,7 +94,7 @@ PageOperand is Shown {
 PageOperand is FromText {
   misfit = "must be page numbers from 1 up, in digits alone"
 
-  fn read(text: Str) -> PageOperand? { PageOperand { page: try batch_text.parse_page(text) } }
+  fn read(text: Str) -> PageOperand? { PageOperand { page: try batch_line.parse_page(text) } }
 }
 
 fn pages_of(operands: [PageOperand]) -> List<Page> { operands.map(operand => operand.page) }
@@ -134,53 +134,22 @@ fn add(folder: Path, heading: Heading, added: [Page]) -> u8 {
 fn refuse_range() -> u8 { io.report(2, "locators: {Mistake.bad_range}") }
 
 fn delete(folder: Path, range: Str) -> u8 {
-  deleted = batch_text.parse_range(range) else return refuse_range()
+  deleted = batch_line.parse_range(range) else return refuse_range()
   apply(folder, Batch { changes: [Change.delete(deleted)] })
-}
-
-// Like `io.each_stdin_line`, but keeps a byte-order mark, which counts toward a terminal's limit.
-fn each_raw_line<E>(handle: fn([u8]) fails E) {
-  claim if succeeds {
-    last io.read_stdin_chunk returned none and io.read_stdin_chunk never failed
-  }
-
-  var lines = streams.LineReader.new(system.no_limit)
-  loop {
-    chunk = io.read_stdin_chunk()
-    has_ended = chunk is none
-    var unread: List<u8> = chunk else []
-    while lines.next_from_buffer(edit unread, has_ended) { handle(lines.line()) }
-    if has_ended { return }
-  }
 }
 
 // Reads the whole batch before it saves any of it, or keeps other runs waiting.
 fn apply_input(folder: Path) -> u8 {
   // Only a finished draft is saved, and only if every line was read without a mistake.
-  claim before store.apply(_, saved) {
-    each_raw_line returned _
-      and batch_text.check_terminal_line never failed
-      and batch_text.parse_line never failed
-      and batch_text.Draft.add never failed
-      and last batch_text.Draft.finish returned finished
-      and finished == saved
-  }
+  claim before store.apply(_, saved) { batch_input.was_read_in_full(saved) }
 
-  is_from_terminal = Terminal.is_terminal(:input)
-  var draft = batch_text.Draft.new(), line_number = 0
-  each_raw_line(raw => {
-    line_number += 1
-    if is_from_terminal { batch_text.check_terminal_line(raw) }
-    line = if line_number == 1 { raw.strip_prefix("\u{feff}") else raw } else { raw }
-    if batch_text.parse_line(line) is some(statement) { draft.add(statement) }
-  }) catch e {
+  entered = batch_input.read_batch() catch e {
     return match e {
-      Mistake(mistake) => io.report(2, "locators: line {line_number}: {mistake}")
+      BadLine(_) | Incomplete(_) => io.report(2, "locators: {e}")
       else => io.report(1, "locators: {e}")
     }
   }
 
-  entered = draft.finish() catch e { return io.report(2, "locators: {e.message}") }
   apply(folder, entered)
 }
 
@@ -252,7 +221,7 @@ fn run(folder: Path, command: Command) -> u8 {
     :lookup(heading) => return print_lookup(folder, heading)
     :list(none) => print_list(folder, pages.every_page)
     :list(some(range)) =>
-      print_list(folder, batch_text.parse_range(range) else return refuse_range())
+      print_list(folder, batch_line.parse_range(range) else return refuse_range())
     :merge => store.merge_all(folder)
     :verify => print_segments(store.verify(folder))
   }
