@@ -1,4 +1,4 @@
-// The command that drives the storage engine: locators FOLDER COMMAND.
+// Runs the commands, and chooses their exit codes. The whole program's claims are at the end.
 import cli
 import file_changes
 import io
@@ -13,56 +13,6 @@ import ./mistakes { Mistake }
 import ./pages { Page, PageRange }
 import ./segment_file
 import ./store
-
-// A batch is confirmed only after the store has made it durable.
-claim before confirm(generation) { last store.apply returned saved and saved == generation }
-
-// However a batch is entered, it files no locator under a heading with an invisible character.
-claim before store.apply(_, entered) { batch.adds_nothing_invisible(entered.changes) }
-
-// A manifest is saved only under the exclusive lock that the one before it was read under.
-claim before store.save_manifest(_, _) inside store.init,
-    store.apply,
-    store.merge_all,
-    store.merge_if_due {
-  io.Folder.lock.calls.size == 1
-    and io.Folder.lock(shared: false) returned _
-    and store.find_manifest returned _
-}
-
-// A merge starts from the manifest that's in force.
-claim before store.merge_from(_, _, current, _) inside store.merge_all, store.merge_if_due {
-  last store.recover returned found and found == current and store.save_manifest never called
-}
-
-// Files are reached only through a LockedFolder, apart from clearing away killed saves.
-claim never uses files except [
-  LockedFolder.to_read,
-  LockedFolder.to_edit,
-  LockedFolder.to_create,
-  io.Folder.read,
-  io.Folder.open,
-  io.Folder.exists,
-  io.Folder.list,
-  io.Folder.list_names,
-  io.File.size,
-  io.File.read_exact,
-  io.Folder.save,
-  io.Folder.save_new,
-  io.Folder.remove,
-  io.Folder.sync,
-  file_changes.remove_temps,
-]
-
-// Each way of changing the folder has one function, whose claims say what it may do.
-claim never uses io.Folder.save except [store.save_manifest]
-claim never uses store.save_manifest except [store.init, store.apply, store.merge_from]
-claim never uses io.Folder.save_new except [store.write_segment]
-claim never uses io.Folder.remove except [store.save_and_sweep]
-
-// No byte of a segment is used without its checksum being checked.
-claim never uses io.File.read_exact except [segment_file.read_checked]
-claim never uses io.Folder.read except [store.find_manifest]
 
 // Keeps a book index's headings and page numbers in FOLDER.
 data Options { folder: cli.File, command: Command }
@@ -233,3 +183,57 @@ fn main() -> u8 {
   options = cli.read<Options>("locators") catch e { return cli.report(e) }
   run(options.folder.path(), options.command) catch e { io.report(1, "locators: {e}") }
 }
+
+// The rest of this file is the rules that every command has to keep. Most are about the store's
+// files and locks, but they can't move to store.stet. Stet takes a rule for the whole program only
+// in the file that has `main`, and only such a rule also covers code that goes around the store.
+
+// A batch is confirmed only after the store has made it durable.
+claim before confirm(generation) { last store.apply returned saved and saved == generation }
+
+// However a batch is entered, it files no locator under a heading with an invisible character.
+claim before store.apply(_, entered) { batch.adds_nothing_invisible(entered.changes) }
+
+// A manifest is saved only under the exclusive lock that the one before it was read under.
+claim before store.save_manifest(_, _) inside store.init,
+    store.apply,
+    store.merge_all,
+    store.merge_if_due {
+  io.Folder.lock.calls.size == 1
+    and io.Folder.lock(shared: false) returned _
+    and store.find_manifest returned _
+}
+
+// A merge starts from the manifest that's in force.
+claim before store.merge_from(_, _, current, _) inside store.merge_all, store.merge_if_due {
+  last store.recover returned found and found == current and store.save_manifest never called
+}
+
+// Files are reached only through a LockedFolder, apart from clearing away killed saves.
+claim never uses files except [
+  LockedFolder.to_read,
+  LockedFolder.to_edit,
+  LockedFolder.to_create,
+  io.Folder.read,
+  io.Folder.open,
+  io.Folder.exists,
+  io.Folder.list,
+  io.Folder.list_names,
+  io.File.size,
+  io.File.read_exact,
+  io.Folder.save,
+  io.Folder.save_new,
+  io.Folder.remove,
+  io.Folder.sync,
+  file_changes.remove_temps,
+]
+
+// Each way of changing the folder has one function, whose claims say what it may do.
+claim never uses io.Folder.save except [store.save_manifest]
+claim never uses store.save_manifest except [store.init, store.apply, store.merge_from]
+claim never uses io.Folder.save_new except [store.write_segment]
+claim never uses io.Folder.remove except [store.save_and_sweep]
+
+// No byte of a segment is used without its checksum being checked.
+claim never uses io.File.read_exact except [segment_file.read_checked]
+claim never uses io.Folder.read except [store.find_manifest]
