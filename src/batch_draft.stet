@@ -98,3 +98,15 @@ pub fn Draft.finish(take self) -> Batch {
   if @changes.is_empty() { fail Incomplete.no_changes }
   Batch { changes: @changes, after: @after }
 }
+
+// Makes a batch of one change from the command line, with the checks that a batch's line gets.
+pub fn batch_of(take change: Change) -> Batch {
+  claim if succeeds { result == Batch { changes: [old change] } }
+  claim if succeeds {
+    result.is_safe_to_repeat() and batch.adds_nothing_invisible(result.changes)
+  }
+
+  var draft = Draft.new()
+  draft.add(:change(change))
+  draft.finish()
+}

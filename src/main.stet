@@ -2,10 +2,10 @@
 import cli
 import file_changes
 import io
-import ./batch { Batch, Change, Heading }
+import ./batch { Batch, Heading }
 import ./batch_draft { Incomplete }
 import ./batch_input { BadLine }
-import ./batch_line
+import ./command_line
 import ./listing { Row }
 import ./locked_folder { LockedFolder }
 import ./manifest { Generation, Manifest }
@@ -14,47 +14,11 @@ import ./pages { Page, PageRange }
 import ./segment_file
 import ./store
 
-// Keeps a book index's headings and page numbers in FOLDER.
-data Options { folder: cli.File, command: Command }
-
-type Command =
-  | init  // make an empty index
-  | add(heading: Heading, pages: SomePages)  // add locators, as one batch
-  | remove(heading: Heading, pages: SomePages)  // take locators from one heading, as one batch
-  | delete(range: Text)  // delete every locator on some pages, such as 40-58, as one batch
-  // read lines of `add HEADING: PAGE...`, `remove HEADING: PAGE...` and `delete FIRST-LAST`, as one
-  // batch. Put them between `begin` and `end` to have it refused if it's cut short. With
-  // `begin after N`, it's saved only if the index is at generation N, and may have lines of
-  // `move FIRST-LAST to PAGE`
-  | apply
-  | lookup(heading: Text)  // print a heading's pages in order
-  | list(range: Text?)  // print the generation and every heading's pages, or just those in a range
-  | merge  // merge all the segments into one, to save space
-  | verify  // read the whole index for damage, and list its segments
-
-type SomePages = List<PageOperand> where it.size > 0
-
-// It's read as in a batch's line, since `cli` would let an integer have a sign.
-data PageOperand { page: Page }
-
-PageOperand is Shown {
-  fn text(self) -> Text { "{@page}" }
-}
-
-PageOperand is FromText {
-  misfit = "must be page numbers from 1 up, in digits alone"
-
-  fn read(text: Str) -> PageOperand? { PageOperand { page: try batch_line.parse_page(text) } }
-}
-
-fn pages_of(operands: [PageOperand]) -> List<Page> { operands.map(operand => operand.page) }
-
-Options is cli.Cli { folder as "FOLDER", command as "COMMAND" }
-
 // Prints at once, so that the confirmation isn't lost in a buffer if the program is killed.
 fn confirm(generation: Generation) { io.write_stdout("generation {generation}\n") }
 
-fn apply(folder: Path, entered: Batch) -> u8 {
+// Every batch takes this route, whether it came from the command line or from standard input.
+fn save_batch(folder: Path, entered: Batch) -> u8 {
   proved require entered.is_safe_to_repeat()
 
   generation = store.apply(folder, entered) catch e {
@@ -76,31 +40,12 @@ fn apply(folder: Path, entered: Batch) -> u8 {
   0
 }
 
-fn add(folder: Path, heading: Heading, added: [Page]) -> u8 {
-  batch.check_visible(heading) catch e { return io.report(2, "locators: {e}") }
-  apply(folder, Batch { changes: [Change.add(heading, added)] })
-}
-
-fn refuse_range() -> u8 { io.report(2, "locators: {Mistake.bad_range}") }
-
-fn delete(folder: Path, range: Str) -> u8 {
-  deleted = batch_line.parse_range(range) else return refuse_range()
-  apply(folder, Batch { changes: [Change.delete(deleted)] })
-}
-
 // Reads the whole batch before it saves any of it, or keeps other runs waiting.
-fn apply_input(folder: Path) -> u8 {
+fn save_input(folder: Path) -> u8 {
   // Only a finished draft is saved, and only if every line was read without a mistake.
   claim before store.apply(_, saved) { batch_input.was_read_in_full(saved) }
 
-  entered = batch_input.read_batch() catch e {
-    return match e {
-      BadLine(_) | Incomplete(_) => io.report(2, "locators: {e}")
-      else => io.report(1, "locators: {e}")
-    }
-  }
-
-  apply(folder, entered)
+  save_batch(folder, batch_input.read_batch())
 }
 
 spec fn page_lines(found: [Page]) -> [u8] { found.flat_map(page => "{page}\n".bytes) }
@@ -160,18 +105,14 @@ fn print_segments(current: Manifest) {
   }
 }
 
-fn run(folder: Path, command: Command) -> u8 {
-  match command {
+fn run() -> u8 {
+  (folder, request) = command_line.read()
+  match take request {
     :init => store.init(folder)
-    :add(heading, added) => return add(folder, heading, pages_of(added))
-    :remove(heading, removed) =>
-      return apply(folder, Batch { changes: [Change.remove(heading, pages_of(removed))] })
-    :delete(range) => return delete(folder, range)
-    :apply => return apply_input(folder)
+    :change(change) => return save_batch(folder, batch_draft.batch_of(change))
+    :apply => return save_input(folder)
     :lookup(heading) => return print_lookup(folder, heading)
-    :list(none) => print_list(folder, pages.every_page)
-    :list(some(range)) =>
-      print_list(folder, batch_line.parse_range(range) else return refuse_range())
+    :list(range) => print_list(folder, range)
     :merge => store.merge_all(folder)
     :verify => print_segments(store.verify(folder))
   }
@@ -180,8 +121,13 @@ fn run(folder: Path, command: Command) -> u8 {
 }
 
 fn main() -> u8 {
-  options = cli.read<Options>("locators") catch e { return cli.report(e) }
-  run(options.folder.path(), options.command) catch e { io.report(1, "locators: {e}") }
+  run() catch e {
+    match e {
+      cli.Error(usage) => cli.report(usage)
+      Mistake(_) | BadLine(_) | Incomplete(_) => io.report(2, "locators: {e}")
+      else => io.report(1, "locators: {e}")
+    }
+  }
 }
 
 // The rest of this file is the rules that every command has to keep. Most are about the store's

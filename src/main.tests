@@ -78,3 +78,13 @@ test "list refuses a bad range as delete does" with scenarios {
     }
   })
 }
+
+test "a bad range is reported after the command line's other mistakes, and before the folder's"
+    with scenarios {
+  command = each("delete", "list")
+  with_index(() => {
+    expect run_command("book {command} 9-2 --all") == refused("unknown option --all (see --help)")
+    expect run_command("boko {command} 9-2")
+      == refused("expected a page or a rising range of pages, such as 40-58")
+  })
+}
