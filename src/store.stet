@@ -3,6 +3,9 @@
 // A change makes its new segment durable first, and then replaces the manifest in one atomic step.
 // So a crash leaves the old manifest or the new one, and at worst a stray file that neither names.
 // Each call locks the folder and starts from the manifest, which is all the recovery there is.
+//
+// The lock is released when its `LockedFolder` is dropped. So each pub function keeps one alive in
+// `locked` until it returns, and the helpers take that and never the bare folder.
 import file_changes
 import io
 import ./batch { Batch }
@@ -15,9 +18,10 @@ import ./segment_file { Damaged }
 
 const manifest_name = "manifest"
 
-pub type Refusal = no_index(folder: Text) | lost_manifest(folder: Text)
+// A folder with no manifest either never had an index, or has lost that file.
+pub type NoManifest = no_index(folder: Text) | lost_manifest(folder: Text)
 
-pub Refusal is Shown {
+pub NoManifest is Shown {
   fn text(self) -> LogLine {
     match self {
       :no_index(folder) => "{folder} has no index (init makes one)"
@@ -85,10 +89,9 @@ pub fn init(path: Path) {
   }
 
   locked = LockedFolder.to_create(path)
-  folder = locked.folder
 
   // An existing manifest is saved again, since an earlier run may have died before it was durable.
-  save_manifest(folder, find_manifest(folder) else Manifest.empty())
+  save_manifest(locked, find_manifest(locked) else Manifest.empty())
 }
 
 // Writes a batch as a new segment, and returns its generation once it's durable. After a failure,
@@ -137,26 +140,25 @@ pub fn apply(path: Path, entered: Batch) -> Generation {
   }
 
   locked = LockedFolder.to_edit(path)
-  folder = locked.folder
-  current = recover(folder)
+  current = recover(locked)
 
   // Either way reads every block, since a batch on a damaged index would be lost in the restore.
   live = if batch.needs_live(entered.changes) {
-    read_live(folder, current.entries)
+    read_live(locked, current.entries)
   } else {
-    verify_segments(folder, current.entries)
+    verify_segments(locked, current.entries)
     Segment {}
   }
 
   if entered.after is some(expected) and expected != current.generation() {
     // The refusal may tell the indexer that an earlier run saved this batch, and that run may have
     // died before its manifest was durable.
-    folder.sync()
+    locked.folder.sync()
     fail WrongGeneration { expected, actual: current.generation() }
   }
 
-  next = current.with_batch(write_segment(folder, current, Segment.of(entered.changes, live)))
-  save_manifest(folder, next)
+  next = current.with_batch(write_segment(locked, current, Segment.of(entered.changes, live)))
+  save_manifest(locked, next)
   next.generation()
 }
 
@@ -177,11 +179,11 @@ pub fn lookup(path: Path, heading: Text) -> PostingList {
   }
 
   locked = LockedFolder.to_read(path)
-  current = read_manifest(locked.folder)
-  look_in(locked.folder, current.entries, heading)
+  current = read_manifest(locked)
+  look_in(locked, current.entries, heading)
 }
 
-fn look_in(folder: io.Folder, entries: [Entry], heading: Text) -> PostingList {
+fn look_in(locked: LockedFolder, entries: [Entry], heading: Text) -> PostingList {
   claim never uses files except [files.read]
   claim every segments: List<Segment> {
     if are_stored(entries, segments) {
@@ -198,20 +200,20 @@ fn look_in(folder: io.Folder, entries: [Entry], heading: Text) -> PostingList {
       }
     }
 
-    parts.push(read_heading(folder, entry, heading))
+    parts.push(read_heading(locked, entry, heading))
   }
 
   segment.lookup(parts, heading)
 }
 
-fn read_heading(folder: io.Folder, entry: Entry, heading: Text) -> Segment {
+fn read_heading(locked: LockedFolder, entry: Entry, heading: Text) -> Segment {
   claim every source: Segment {
     if is_stored(entry, source) {
       fails io.Error or (succeeds and result.agrees_on(heading, source))
     }
   }
 
-  segment_file.read_heading(open_segment(folder, entry), entry.file.directory, heading)
+  segment_file.read_heading(open_segment(locked, entry), entry.file.directory, heading)
 }
 
 // The whole index at one generation. `live` holds just the locators that lookups give.
@@ -234,11 +236,11 @@ pub fn snapshot(path: Path) -> Snapshot {
   }
 
   locked = LockedFolder.to_read(path)
-  current = read_manifest(locked.folder)
-  Snapshot { generation: current.generation(), live: read_live(locked.folder, current.entries) }
+  current = read_manifest(locked)
+  Snapshot { generation: current.generation(), live: read_live(locked, current.entries) }
 }
 
-fn read_live(folder: io.Folder, entries: [Entry]) -> Segment {
+fn read_live(locked: LockedFolder, entries: [Entry]) -> Segment {
   claim never uses files except [files.read]
   claim if succeeds { met_no_damage() }
   claim if succeeds { are_verified(entries) }
@@ -248,7 +250,7 @@ fn read_live(folder: io.Folder, entries: [Entry]) -> Segment {
     }
   }
 
-  read_merged(folder, entries, 0)
+  read_merged(locked, entries, 0)
 }
 
 // Reads every byte of every segment in force, and returns the manifest if none is damaged.
@@ -260,37 +262,34 @@ pub fn verify(path: Path) -> Manifest {
   }
 
   locked = LockedFolder.to_read(path)
-  folder = locked.folder
-  current = read_manifest(folder)
-  verify_segments(folder, current.entries)
+  current = read_manifest(locked)
+  verify_segments(locked, current.entries)
   current
 }
 
-fn verify_segments(folder: io.Folder, entries: [Entry]) {
+fn verify_segments(locked: LockedFolder, entries: [Entry]) {
   claim if succeeds { met_no_damage() }
   claim if succeeds { are_verified(entries) }
 
-  for entry in entries { _ = read_segment(folder, entry) }
+  for entry in entries { _ = read_segment(locked, entry) }
 }
 
 // Merges all the segments into one, and removes the files that are no longer needed.
 pub fn merge_all(path: Path) {
   locked = LockedFolder.to_edit(path)
-  folder = locked.folder
-  merge_from(path, folder, recover(folder), 0)
+  merge_from(path, locked, recover(locked), 0)
 }
 
 // Merges the newest segments if enough of them have piled up. Call it after a batch.
 pub fn merge_if_due(path: Path) {
   locked = LockedFolder.to_edit(path)
-  folder = locked.folder
-  current = recover(folder)
+  current = recover(locked)
   if merging.due_from(current.entries.map(entry => entry.file.size())) is some(from) {
-    merge_from(path, folder, current, from)
+    merge_from(path, locked, current, from)
   }
 }
 
-fn merge_from(path: Path, folder: io.Folder, current: Manifest, from: Size) {
+fn merge_from(path: Path, locked: LockedFolder, current: Manifest, from: Size) {
   // The new manifest keeps the older entries, and names one new file in place of the rest. That
   // file changes no lookup, whatever the segments hold.
   claim before save_manifest(_, next) {
@@ -318,14 +317,14 @@ fn merge_from(path: Path, folder: io.Folder, current: Manifest, from: Size) {
 
   // What an earlier crash left goes first, since it may be taking the room that this merge needs.
   _ = file_changes.remove_temps(path)
-  save_and_sweep(folder, current)
+  save_and_sweep(locked, current)
   if current.entries.size - from < 2 { return }
 
-  file = write_segment(folder, current, read_merged(folder, current.entries, from))
-  save_and_sweep(folder, current.with_merge(from, file))
+  file = write_segment(locked, current, read_merged(locked, current.entries, from))
+  save_and_sweep(locked, current.with_merge(from, file))
 }
 
-fn read_merged(folder: io.Folder, entries: [Entry], from: Size) -> Segment {
+fn read_merged(locked: LockedFolder, entries: [Entry], from: Size) -> Segment {
   require from <= entries.size
   claim never uses files except [files.read]
   claim every segments: List<Segment> {
@@ -343,7 +342,7 @@ fn read_merged(folder: io.Folder, entries: [Entry], from: Size) -> Segment {
       }
     }
 
-    run.push(read_segment(folder, entries[at]))
+    run.push(read_segment(locked, entries[at]))
   }
 
   merged = merging.merge(run, has_older: from > 0)
@@ -358,7 +357,7 @@ fn read_merged(folder: io.Folder, entries: [Entry], from: Size) -> Segment {
 
 // Only a manifest that this run has saved is known to be durable. One that it merely read may be
 // undone by a power cut, which would bring back a manifest that needs the files removed here.
-fn save_and_sweep(folder: io.Folder, next: Manifest) {
+fn save_and_sweep(locked: LockedFolder, next: Manifest) {
   claim before io.Folder.remove(_, name, _) {
     last save_manifest(_, saved) returned _
       and manifest.is_segment_name(name)
@@ -367,21 +366,21 @@ fn save_and_sweep(folder: io.Folder, next: Manifest) {
 
   claim before io.Folder.remove(_, name, _) { name != manifest_name }
 
-  save_manifest(folder, next)
-  for found in folder.list() {
+  save_manifest(locked, next)
+  for found in locked.folder.list() {
     if found.stat.kind is :file
         and manifest.is_segment_name(found.name)
         and not next.names(found.name) {
-      folder.remove(found.name, durable: false)
+      locked.folder.remove(found.name, durable: false)
     }
   }
 
-  folder.sync()
+  locked.folder.sync()
 }
 
 // `init` saves a manifest before there's any segment. So segments without one aren't left from a
 // crash, and must not be taken for an empty index.
-fn find_manifest(folder: io.Folder) -> Manifest? {
+fn find_manifest(locked: LockedFolder) -> Manifest? {
   claim before io.Folder.read(_, name, _) { name == manifest_name }
   claim if succeeds and result is some(found) {
     last io.Folder.read(_, name, _) returned contents
@@ -395,45 +394,45 @@ fn find_manifest(folder: io.Folder) -> Manifest? {
       and every name in names { not manifest.is_segment_name(name) }
   }
 
-  contents = folder.read(manifest_name) catch io.Error { reason: :missing, .. } {
-    if folder.list_names().any(name => manifest.is_segment_name(name)) {
-      fail Refusal.lost_manifest(folder.name)
+  contents = locked.folder.read(manifest_name) catch io.Error { reason: :missing, .. } {
+    if locked.folder.list_names().any(name => manifest.is_segment_name(name)) {
+      fail NoManifest.lost_manifest(locked.folder.name)
     }
 
     return none
   }
 
-  manifest.decode(contents) else fail Damaged { path: folder.name_of(manifest_name) }
+  manifest.decode(contents) else fail Damaged { path: locked.folder.name_of(manifest_name) }
 }
 
-fn read_manifest(folder: io.Folder) -> Manifest {
+fn read_manifest(locked: LockedFolder) -> Manifest {
   claim if succeeds { last find_manifest returned some(found) and found == result }
 
-  find_manifest(folder) else fail Refusal.no_index(folder.name)
+  find_manifest(locked) else fail NoManifest.no_index(locked.folder.name)
 }
 
 // Reads the manifest for a change, and makes sure that the segments it names are there.
-fn recover(folder: io.Folder) -> Manifest {
+fn recover(locked: LockedFolder) -> Manifest {
   claim if succeeds { last read_manifest returned found and found == result }
   claim if succeeds { met_no_damage() }
   claim if succeeds {
     every entry in result.entries {
       any segment_file.check_directory(file, directory) returned _ {
-        file.name == folder.name_of(manifest.file_name(entry.file.number))
+        file.name == locked.folder.name_of(manifest.file_name(entry.file.number))
           and directory == entry.file.directory
       }
     }
   }
 
-  current = read_manifest(folder)
+  current = read_manifest(locked)
   for entry in current.entries {
-    segment_file.check_directory(open_segment(folder, entry), entry.file.directory)
+    segment_file.check_directory(open_segment(locked, entry), entry.file.directory)
   }
 
   current
 }
 
-fn save_manifest(folder: io.Folder, next: Manifest) {
+fn save_manifest(locked: LockedFolder, next: Manifest) {
   claim io.Folder.save.calls.size <= 1
   claim if succeeds {
     any io.Folder.save(_, name, contents, _, durable) returned _ {
@@ -441,38 +440,38 @@ fn save_manifest(folder: io.Folder, next: Manifest) {
     }
   }
 
-  folder.save(manifest_name, next.encode())
+  locked.folder.save(manifest_name, next.encode())
 }
 
-fn open_segment(folder: io.Folder, entry: Entry) -> io.File {
+fn open_segment(locked: LockedFolder, entry: Entry) -> io.File {
   claim if succeeds {
     any io.Folder.open(_, name) returned file {
       file == result and name == manifest.file_name(entry.file.number)
     }
   }
 
-  folder.open(manifest.file_name(entry.file.number))
+  locked.folder.open(manifest.file_name(entry.file.number))
 }
 
-fn read_segment(folder: io.Folder, entry: Entry) -> Segment {
+fn read_segment(locked: LockedFolder, entry: Entry) -> Segment {
   claim every source: Segment {
     if is_stored(entry, source) { fails io.Error or (succeeds and result == source) }
   }
 
-  segment_file.read_all(open_segment(folder, entry), entry.file.directory)
+  segment_file.read_all(open_segment(locked, entry), entry.file.directory)
 }
 
 // Never replaces a file. If a stray one has the next number, that number is skipped.
-fn write_segment(folder: io.Folder, current: Manifest, new_segment: Segment) -> StoredFile {
+fn write_segment(locked: LockedFolder, current: Manifest, new_segment: Segment) -> StoredFile {
   claim if succeeds { has_saved(result, new_segment) }
   claim if succeeds {
     every entry in current.entries { entry.file.number < result.number }
   }
 
   var number = current.next_file_number()
-  while folder.exists(manifest.file_name(number)) { number += 1 }
+  while locked.folder.exists(manifest.file_name(number)) { number += 1 }
 
   encoded = segment_file.encode(new_segment)
-  folder.save_new(manifest.file_name(number), encoded.contents)
+  locked.folder.save_new(manifest.file_name(number), encoded.contents)
   StoredFile { number, directory: encoded.directory }
 }

@@ -9,9 +9,8 @@ type Step = enter(List<Edit>) | merge_newest(count: u8) | power_cut(seed: u8)
 
 fn merge_newest(count: Int) {
   locked = LockedFolder.to_edit(book)
-  folder = locked.folder
-  current = recover(folder)
-  merge_from(book, folder, current, max(current.entries.size - count, 0))
+  current = recover(locked)
+  merge_from(book, locked, current, max(current.entries.size - count, 0))
 }
 
 test "the store agrees with the model, through merges and power cuts" (steps: List<Step>) {
