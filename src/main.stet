@@ -150,9 +150,12 @@ claim before store.save_manifest(_, _) inside store.init,
     and store.find_manifest returned _
 }
 
-// A merge starts from the manifest that's in force.
+// A merge starts from the manifest that's in force, once each of its directories has been checked.
 claim before store.merge_from(_, _, current, _) inside store.merge_all, store.merge_if_due {
-  last store.recover returned found and found == current and store.save_manifest never called
+  last store.read_manifest returned found
+    and found == current
+    and store.check_directories(entries: current.entries) returned _
+    and store.save_manifest never called
 }
 
 // Files are reached only through a LockedFolder, apart from clearing away killed saves.

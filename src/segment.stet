@@ -37,10 +37,15 @@ pub spec fn Segment.holds_live(self, segments: [Segment]) -> Bool {
   }
 }
 
+// The locator is among the live ones that a batch was given, if it was given any.
+spec fn was_live(live: Segment?, heading: Text, page: Page) -> Bool {
+  live is some(found) and found.holds(heading, page)
+}
+
 // The batch moves one of these locators to the page `landing`, and doesn't delete or remove it.
-pub spec fn arrives(changes: [Change], live: Segment, heading: Text, landing: Page) -> Bool {
+pub spec fn arrives(changes: [Change], live: Segment?, heading: Text, landing: Page) -> Bool {
   any page: Page {
-    live.holds(heading, page)
+    was_live(live, heading, page)
       and not batch.deletes(changes, page)
       and not batch.removes(changes, heading, page)
       and batch.moves_to(changes, page, landing)
@@ -48,8 +53,8 @@ pub spec fn arrives(changes: [Change], live: Segment, heading: Text, landing: Pa
 }
 
 // This locator shares its page with a removal, and the batch leaves it where it is.
-pub spec fn stays(changes: [Change], live: Segment, heading: Text, page: Page) -> Bool {
-  live.holds(heading, page)
+pub spec fn stays(changes: [Change], live: Segment?, heading: Text, page: Page) -> Bool {
+  was_live(live, heading, page)
     and batch.thins(changes, page)
     and not batch.removes(changes, heading, page)
     and not batch.deletes(changes, page)
@@ -58,7 +63,7 @@ pub spec fn stays(changes: [Change], live: Segment, heading: Text, page: Page) -
 
 // The segment has the locators that the batch adds, moves or leaves beside a removal, and no
 // others. It deletes just the pages that the batch deletes, moves from or removes from.
-pub spec fn Segment.is_of(self, changes: [Change], live: Segment) -> Bool {
+pub spec fn Segment.is_of(self, changes: [Change], live: Segment?) -> Bool {
   (every heading: Text {
     every page: Page {
       @holds(heading, page)
@@ -103,7 +108,7 @@ fn carried_over(
 }
 
 // `live` holds the index's locators from before the batch. Only moves and removals need it.
-pub fn Segment.of(changes: [Change], live: Segment = Segment {}) -> Segment {
+pub fn Segment.of(changes: [Change], live: Segment? = none) -> Segment {
   claim result.is_of(changes, live)
 
   var added = Map<Text, List<Page>>(), ranges = List<PageRange>()
@@ -149,18 +154,20 @@ pub fn Segment.of(changes: [Change], live: Segment = Segment {}) -> Segment {
   }
 
   deleted = RangeSet.of(ranges)
-  for heading, list in live.postings {
-    invariant every done: Text {
-      every page: Page {
-        (added.get(done) is some(given) and given.has(page))
-          == (batch.adds(changes, done, page)
-            or (not _rest.has(done)
-              and (arrives(changes, live, done, page) or stays(changes, live, done, page))))
+  if live is some(found) {
+    for heading, list in found.postings {
+      invariant every done: Text {
+        every page: Page {
+          (added.get(done) is some(given) and given.has(page))
+            == (batch.adds(changes, done, page)
+              or (not _rest.has(done)
+                and (arrives(changes, live, done, page) or stays(changes, live, done, page))))
+        }
       }
-    }
 
-    carried = carried_over(list, removed.get(heading) else Set(), moving, deleted, thinned)
-    if not carried.is_empty() { added.get_or_insert(heading, []).extend(carried) }
+      carried = carried_over(list, removed.get(heading) else Set(), moving, deleted, thinned)
+      if not carried.is_empty() { added.get_or_insert(heading, []).extend(carried) }
+    }
   }
 
   var postings = Map<Text, PostingList>()
@@ -200,12 +207,12 @@ pub proof fn a_batch_changes_only_what_it_names(
   before: [Segment],
   after: [Segment],
   changes: [Change],
-  live: Segment,
+  live: Segment?,
   heading: Text,
   page: Page,
 ) {
   require after == before + [Segment.of(changes, live)]
-  require if batch.needs_live(changes) { live.holds_live(before) }
+  require if batch.needs_live(changes) { live is some(found) and found.holds_live(before) }
 
   spec was_found = lookup(before, heading).pages.has(page)
   spec is_found = lookup(after, heading).pages.has(page)

@@ -100,7 +100,7 @@ pub fn apply(path: Path, entered: Batch) -> Generation {
   proved require entered.is_safe_to_repeat()
 
   claim before save_manifest(_, next) {
-    last recover returned current
+    last read_manifest returned current
       and last write_segment(_, _, written) returned file
       and has_saved(file, written)
       and last Segment.of(_, live) returned made
@@ -112,10 +112,10 @@ pub fn apply(path: Path, entered: Batch) -> Generation {
   // Moves and removals start from the live locators of the manifest in force, which are read before
   // any write.
   claim before Segment.of(_, live) {
-    last recover returned current
+    last read_manifest returned current
       and if batch.needs_live(entered.changes) {
-        every segments: List<Segment> {
-          if are_stored(current.entries, segments) { live.holds_live(segments) }
+        live is some(found) and every segments: List<Segment> {
+          if are_stored(current.entries, segments) { found.holds_live(segments) }
         }
       }
   }
@@ -126,7 +126,7 @@ pub fn apply(path: Path, entered: Batch) -> Generation {
   // Whatever is in the batch, nothing is written until the index has passed all of `verify`'s
   // checks.
   claim before write_segment(_, _, _) {
-    last recover returned current and are_verified(current.entries)
+    last read_manifest returned current and are_verified(current.entries)
   }
 
   // A batch with `after` can only become the next generation, so it's saved once at most.
@@ -140,15 +140,10 @@ pub fn apply(path: Path, entered: Batch) -> Generation {
   }
 
   locked = LockedFolder.to_edit(path)
-  current = recover(locked)
+  current = read_manifest(locked)
 
-  // Either way reads every block, since a batch on a damaged index would be lost in the restore.
-  live = if batch.needs_live(entered.changes) {
-    read_live(locked, current.entries)
-  } else {
-    verify_segments(locked, current.entries)
-    Segment {}
-  }
+  // A batch that's saved on a damaged index would be lost when a backup is restored.
+  live = check_for_damage(locked, current.entries, keep_live: batch.needs_live(entered.changes))
 
   if entered.after is some(expected) and expected != current.generation() {
     // The refusal may tell the indexer that an earlier run saved this batch, and that run may have
@@ -160,6 +155,25 @@ pub fn apply(path: Path, entered: Batch) -> Generation {
   next = current.with_batch(write_segment(locked, current, Segment.of(entered.changes, live)))
   save_manifest(locked, next)
   next.generation()
+}
+
+// Reads every byte of the segments, and fails if any is damaged. With `keep_live` it returns their
+// live locators, so that a move or a removal doesn't have to read them all again.
+fn check_for_damage(locked: LockedFolder, entries: [Entry], keep_live: Bool) -> Segment? {
+  claim if succeeds { met_no_damage() and are_verified(entries) }
+  claim if succeeds and keep_live {
+    result is some(live) and every segments: List<Segment> {
+      if are_stored(entries, segments) { live.holds_live(segments) }
+    }
+  }
+
+  // The full read checks each directory again. This quick pass comes first so that, as in a merge,
+  // a missing or torn file is the one that's reported, ahead of a damaged block in an older one.
+  check_directories(locked, entries)
+  if keep_live { return read_live(locked, entries) }
+
+  verify_segments(locked, entries)
+  none
 }
 
 // The answer is that of the segments that the manifest names, oldest first, and of nothing else.
@@ -277,13 +291,16 @@ fn verify_segments(locked: LockedFolder, entries: [Entry]) {
 // Merges all the segments into one, and removes the files that are no longer needed.
 pub fn merge_all(path: Path) {
   locked = LockedFolder.to_edit(path)
-  merge_from(path, locked, recover(locked), 0)
+  current = read_manifest(locked)
+  check_directories(locked, current.entries)
+  merge_from(path, locked, current, 0)
 }
 
 // Merges the newest segments if enough of them have piled up. Call it after a batch.
 pub fn merge_if_due(path: Path) {
   locked = LockedFolder.to_edit(path)
-  current = recover(locked)
+  current = read_manifest(locked)
+  check_directories(locked, current.entries)
   if merging.due_from(current.entries.map(entry => entry.file.size())) is some(from) {
     merge_from(path, locked, current, from)
   }
@@ -411,25 +428,22 @@ fn read_manifest(locked: LockedFolder) -> Manifest {
   find_manifest(locked) else fail NoManifest.no_index(locked.folder.name)
 }
 
-// Reads the manifest for a change, and makes sure that the segments it names are there.
-fn recover(locked: LockedFolder) -> Manifest {
-  claim if succeeds { last read_manifest returned found and found == result }
+// Finds a segment that's missing, cut short or has a damaged directory, without reading any block.
+fn check_directories(locked: LockedFolder, entries: [Entry]) {
   claim if succeeds { met_no_damage() }
   claim if succeeds {
-    every entry in result.entries {
-      any segment_file.check_directory(file, directory) returned _ {
-        file.name == locked.folder.name_of(manifest.file_name(entry.file.number))
-          and directory == entry.file.directory
+    every entry in entries {
+      any open_segment(within, opened) returned file {
+        within.folder == locked.folder
+          and opened == entry
+          and segment_file.check_directory(file, entry.file.directory) returned _
       }
     }
   }
 
-  current = read_manifest(locked)
-  for entry in current.entries {
+  for entry in entries {
     segment_file.check_directory(open_segment(locked, entry), entry.file.directory)
   }
-
-  current
 }
 
 fn save_manifest(locked: LockedFolder, next: Manifest) {
@@ -445,8 +459,8 @@ fn save_manifest(locked: LockedFolder, next: Manifest) {
 
 fn open_segment(locked: LockedFolder, entry: Entry) -> io.File {
   claim if succeeds {
-    any io.Folder.open(_, name) returned file {
-      file == result and name == manifest.file_name(entry.file.number)
+    any io.Folder.open(folder, name) returned file {
+      folder == locked.folder and file == result and name == manifest.file_name(entry.file.number)
     }
   }
 

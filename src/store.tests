@@ -9,7 +9,8 @@ type Step = enter(List<Edit>) | merge_newest(count: u8) | power_cut(seed: u8)
 
 fn merge_newest(count: Int) {
   locked = LockedFolder.to_edit(book)
-  current = recover(locked)
+  current = read_manifest(locked)
+  check_directories(locked, current.entries)
   merge_from(book, locked, current, max(current.entries.size - count, 0))
 }
 

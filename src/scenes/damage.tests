@@ -108,3 +108,19 @@ test "damage to an older segment's directory stops a batch, and isn't read as no
     expect run_command("book lookup whales") == printed("2\n3\n")
   })
 }
+
+test "a batch or a merge reports a torn file ahead of a damaged block in an older one"
+    with scenarios {
+  with_index(() => {
+    for page in 1..=2 { _ = run_command("book add whales {page}") }
+    flip_bit("book/segment-000001", 0)
+    write_file("book/segment-000002", "torn")
+
+    message = `"book/segment-000002" is damaged`
+    for change in ["add krill 1", "remove whales 1"] {
+      expect run_command("book {change}") == failed("the batch isn't confirmed: {message}")
+    }
+
+    expect run_command("book merge") == failed(message)
+  })
+}
