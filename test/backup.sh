@@ -1,19 +1,20 @@
 #!/bin/sh
 # Takes backups as README.md says, while batches and merges run. Each is the index at one moment.
 set -eu
+. "$(dirname "$0")/helpers.sh"
 
-command -v flock > /dev/null || { echo "flock isn't installed" > "$SKIP_FILE"; exit 0; }
+command -v flock > /dev/null || skip "flock isn't installed"
 
-"$PROGRAM" book init
+book init
 for page in $(seq 1 60); do
-  "$PROGRAM" book add whales "$page" > /dev/null
-  "$PROGRAM" book merge
+  book add whales "$page" > /dev/null
+  book merge
 done &
 writer=$!
 trap wait EXIT
 
 for _ in $(seq 1 60); do
-  confirmed=$("$PROGRAM" book lookup whales | wc -l)
+  confirmed=$(book lookup whales | wc -l)
   mkdir backup
   flock -s book cp -Rp book/. backup
   "$PROGRAM" backup verify > /dev/null

@@ -2,19 +2,7 @@
 # Runs each command on an index far larger than a book's: 200,000 headings, 2 million locators
 # and a reflow of 50,000 separate ranges.
 set -eu
-
-expect_output() {
-  expected=$1
-  shift
-  actual=$("$PROGRAM" book "$@" | tr '\n' ' ')
-  [ "$actual" = "$expected" ] || { echo "$*: expected '$expected', but got '$actual'"; exit 1; }
-}
-
-expect_refusal() {
-  actual=0
-  "$PROGRAM" book apply 2> errors || actual=$?
-  [ "$actual" = 2 ] && grep -q "$1" errors || { echo "expected '$1': $(cat errors)"; exit 1; }
-}
+. "$(dirname "$0")/helpers.sh"
 
 # Heading n is on pages n to n + 9.
 awk 'BEGIN {
@@ -34,36 +22,45 @@ awk 'BEGIN {
 }' > reflow
 
 expect_answers() {
-  expect_output '3 4 7 8 ' lookup 'heading 1'
-  expect_output '99999 100000 100003 100004 100007 100008 ' lookup 'heading 99999'
-  expect_output '200000 ' lookup 'heading 200000'
-  expect_output '' lookup 'heading 0'
-  "$PROGRAM" book lookup passim > found
+  expect_output '3\n4\n7\n8\n' book lookup 'heading 1'
+  expect_output '99999\n100000\n100003\n100004\n100007\n100008\n' book lookup 'heading 99999'
+  expect_output '200000\n' book lookup 'heading 200000'
+  expect_output '' book lookup 'heading 0'
+  book lookup passim > found
   seq 1 200000 | cmp - found
 }
 
-expect_output '' init
-expect_output 'generation 1 ' apply < entries
-sed '$d' reflow | expect_refusal 'cut short'
+expect_output '' book init
+expect_output 'generation 1\n' book apply < entries
+sed '$d' reflow | expect_exit_code 2 book apply
+expect_error 'cut short'
 
 # The slip comes after a million colons, each of which could have begun one.
 awk 'BEGIN { printf "add a"; for (n = 1; n <= 1000000; n++) printf ": %d", n; print " # was: 1" }' |
-  expect_refusal 'line 1: put a comment'
+  expect_exit_code 2 book apply
+expect_error 'line 1: put a comment'
 
-expect_output 'generation 2 ' apply < reflow
-expect_output 'generation 3 ' delete 200001-9223372036854775807
+expect_output 'generation 2\n' book apply < reflow
+expect_output 'generation 3\n' book delete 200001-9223372036854775807
 expect_answers
 
 size_before=$(cat book/* | wc -c)
-expect_output '' merge
+expect_output '' book merge
 expect_answers
 [ "$(cat book/* | wc -c)" -lt "$size_before" ]
-"$PROGRAM" book verify | grep -q '^segment-000004: generations 1-3, '
+book verify | grep -q '^segment-000004: generations 1-3, '
+
+expect_output 'generation 4\n' book add krill 3
+expect_output 'generation 5\n' book remove 'heading 2' 3
+expect_output '# generation 5\nadd heading 1: 3\nadd heading 3: 3\nadd krill: 3\nadd passim: 3\n' \
+  book list 3
+
+# That's the generation, every numbered heading, krill and passim.
+book list > found
+[ "$(wc -l < found)" -eq 200003 ]
 
 # One damaged block among hundreds stops a batch, but not a lookup that doesn't need it.
 printf 'damage' | dd of=book/segment-000004 bs=1 seek=1000000 conv=notrunc 2> /dev/null
-code=0
-"$PROGRAM" book add krill 1 2> errors || code=$?
-[ "$code" = 1 ]
-grep -q 'segment-000004" is damaged' errors
-expect_output '3 4 7 8 ' lookup 'heading 1'
+expect_exit_code 1 book add krill 1
+expect_error 'segment-000004" is damaged'
+expect_output '3\n4\n7\n8\n' book lookup 'heading 1'

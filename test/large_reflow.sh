@@ -1,6 +1,7 @@
 #!/bin/sh
 # Lists and moves 100,000 headings of 50 pages each, by one move and then by 100,000.
 set -eu
+. "$(dirname "$0")/helpers.sh"
 
 # Prints the index as `list` should, with every page from 59 on raised by $1.
 entries() {
@@ -14,16 +15,16 @@ entries() {
 }
 
 expect_list() {
-  "$PROGRAM" book list > found
+  book list > found
   { echo "# generation $1"; entries "$2"; } | cmp - found
 }
 
-"$PROGRAM" book init
-[ "$(entries 0 | "$PROGRAM" book apply)" = 'generation 1' ]
+book init
+entries 0 | expect_output 'generation 1\n' book apply
 expect_list 1 0
 
 printf 'begin after 1\nmove 59-100000 to 61\nend\n' > reflow
-[ "$("$PROGRAM" book apply < reflow)" = 'generation 2' ]
+expect_output 'generation 2\n' book apply < reflow
 expect_list 2 2
 
 # Each page gets a move of its own, in falling order, and lands on the next one's range.
@@ -35,12 +36,12 @@ awk 'BEGIN {
 
 # Of four real runs at once, one is saved.
 for run in 1 2 3 4; do
-  { "$PROGRAM" book apply < reflow 2>&1 || echo "exit code $?"; } > "outcome-$run" &
+  { book apply < reflow 2>&1 || echo "exit code $?"; } > "outcome-$run" &
 done
 wait
 [ "$(cat outcome-* | grep -c '^generation 3$')" = 1 ]
 [ "$(cat outcome-* | grep -c '^exit code 4$')" = 3 ]
 expect_list 3 3
 
-"$PROGRAM" book merge
+book merge
 expect_list 3 3

@@ -2,6 +2,7 @@
 # Removes one page from each of 100,000 headings of 50 pages, and then all the others. Every page
 # loses some headings and keeps others, so the first batch has to save all the rest again.
 set -eu
+. "$(dirname "$0")/helpers.sh"
 
 # Prints a line that begins with $1 for each heading, with `all` its pages, `one` or the `others`.
 lines() {
@@ -17,19 +18,19 @@ lines() {
   }'
 }
 
-expect_list() { "$PROGRAM" book list > found && cmp expected found; }
+expect_list() { book list > found && cmp expected found; }
 
-"$PROGRAM" book init
-[ "$(lines add all | "$PROGRAM" book apply)" = 'generation 1' ]
+book init
+lines add all | expect_output 'generation 1\n' book apply
 
 # This takes under a second, and the limit leaves room for a busy machine.
 lines remove one > removal
-[ "$(timeout 20 "$PROGRAM" book apply < removal)" = 'generation 2' ]
+expect_output 'generation 2\n' timeout 20 "$PROGRAM" book apply < removal
 { echo '# generation 2'; lines add others; } > expected
 expect_list
-"$PROGRAM" book merge
+book merge
 expect_list
 
-[ "$(lines remove others | "$PROGRAM" book apply)" = 'generation 3' ]
+lines remove others | expect_output 'generation 3\n' book apply
 echo '# generation 3' > expected
 expect_list

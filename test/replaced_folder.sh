@@ -1,11 +1,11 @@
 #!/bin/sh
 # Puts a copy in the folder's place while a batch waits for a backup's lock.
 set -eu
+. "$(dirname "$0")/helpers.sh"
 
-command -v flock > /dev/null && [ -d /proc/self/fd ] ||
-  { echo "this needs flock and /proc" > "$SKIP_FILE"; exit 0; }
+command -v flock > /dev/null && [ -d /proc/self/fd ] || skip "this needs flock and /proc"
 
-"$PROGRAM" book init
+book init
 exec 9< book
 flock -s 9
 "$PROGRAM" book add krill 45 > output 9<&- &
@@ -17,11 +17,10 @@ mv book aside
 cp -Rp aside book
 flock -u 9
 
-code=0
-wait "$batch" || code=$?
-[ "$code" = 1 ] && [ ! -s output ] || { echo "exit code $code: $(cat output)"; exit 1; }
-[ "$("$PROGRAM" book list)" = '# generation 0' ]
-[ "$("$PROGRAM" aside list)" = '# generation 0' ]
+expect_exit_code 1 wait "$batch"
+[ ! -s output ] || fail "the refused batch printed: $(cat output)"
+expect_output '# generation 0\n' book list
+expect_output '# generation 0\n' "$PROGRAM" aside list
 
 ln -s book link
-[ "$("$PROGRAM" link add krill 45)" = 'generation 1' ]
+expect_output 'generation 1\n' "$PROGRAM" link add krill 45
