@@ -4,11 +4,7 @@ import os
 import pty
 import subprocess
 
-COMMAND = [os.environ["PROGRAM"], "book"]
-
-
-def run(*arguments):
-    return subprocess.check_output([*COMMAND, *arguments], text=True)
+from helpers import COMMAND, run
 
 
 def paste(line):
